@@ -1,0 +1,81 @@
+// A division of the state into regions. Towns are known by their numbers, and each region is known
+// by the number of one of its own towns.
+
+// Two towns that touch.
+pub data Border { a: Size, b: Size }
+
+// Whether a fence runs along none of the borders inside a region. `side` says which side of the
+// fence each town is on.
+spec fn cuts_no_inner_border(side: [Bool], borders: [Border], region_of: [Size]) -> Bool {
+  every border in borders {
+    if region_of.get(border.a) == region_of.get(border.b) {
+      side.get(border.a) == side.get(border.b)
+    }
+  }
+}
+
+// Only `new` and `join` can make or change one, so these rules hold for the official regions, the
+// traveled ones and every step of the merging.
+pub type Partition { pub readonly borders: List<Border>, pub readonly region_of: List<Size> }
+  claim every border in @borders { border.a < @region_of.size and border.b < @region_of.size }
+  // Each town is in exactly one region.
+  claim every region in @region_of { region < @region_of.size and @region_of[region] == region }
+  // Each region is connected: no fence can split it without cutting a border between two of its
+  // own towns.
+  claim every side: List<Bool> {
+    if cuts_no_inner_border(side, @borders, @region_of) {
+      every town in 0..@region_of.size { side.get(town) == side.get(@region_of[town]) }
+    }
+  }
+
+// Every town starts as a region of its own.
+pub fn Partition.new(town_count: Size, borders: [Border]) -> Partition {
+  require every border in borders { border.a < town_count and border.b < town_count }
+  claim result.borders == borders and result.region_of.size == town_count
+  claim every town in 0..town_count { result.region_of[town] == town }
+
+  Partition { borders, region_of: List.filled_by(town_count, town => town) }
+}
+
+// Merges the regions on the two sides of a border. The result goes by the number of the region that
+// `joined` was in.
+pub fn Partition.join(edit self, joining: Size, joined: Size) {
+  require @touch(joining, joined)
+  claim @borders == old @borders and @region_of.size == old @region_of.size
+  claim every town in 0..@region_of.size {
+    was = (old @region_of)[town]
+    @region_of[town]
+      == if was == (old @region_of)[joining] { (old @region_of)[joined] } else { was }
+  }
+
+  (leaving, staying) = (@region_of[joining], @region_of[joined])
+  @region_of = @region_of.map(region => if region == leaving { staying } else { region })
+}
+
+pub fn Partition.touch(self, a: Size, b: Size) -> Bool {
+  @borders.any(border => border == Border { a, b } or border == Border { a: b, b: a })
+}
+
+pub fn Partition.regions(self) -> List<Size> {
+  claim every region in @region_of { result.has(region) }
+
+  var regions = List<Size>()
+  for town, region in @region_of {
+    invariant every earlier in 0..town { @region_of[earlier] != earlier or regions.has(earlier) }
+
+    if region == town { regions.push(region) }
+  }
+
+  regions
+}
+
+pub fn Partition.towns_in(self, region: Size) -> List<Size> {
+  claim every town in 0..@region_of.size { result.has(town) == (@region_of[town] == region) }
+
+  var towns = List<Size>()
+  for town, its_region in @region_of {
+    if its_region == region { towns.push(town) }
+  }
+
+  towns
+}

@@ -1,0 +1,19 @@
+// Four towns in a row.
+const row: List<Border> = [Border { a: 0, b: 1 }, Border { a: 1, b: 2 }, Border { a: 2, b: 3 }]
+
+test "every town starts alone" { expect Partition(4, row).regions() == [0, 1, 2, 3] }
+
+test "joining two towns merges their whole regions" {
+  var partition = Partition(4, row)
+  partition.join(0, 1)
+  partition.join(3, 2)
+  expect partition.region_of == [1, 1, 2, 2] and partition.regions() == [1, 2]
+  expect partition.towns_in(2) == [2, 3]
+  partition.join(2, 1)
+  expect partition.towns_in(1) == [0, 1, 2, 3] and partition.towns_in(2) == []
+}
+
+test "towns touch in both directions, and only across a border" {
+  partition = Partition(4, row)
+  expect partition.touch(1, 2) and partition.touch(2, 1) and not partition.touch(0, 2)
+}
