@@ -79,3 +79,13 @@ pub fn Partition.towns_in(self, region: Size) -> List<Size> {
 
   towns
 }
+
+// Returns how many towns each region has, at the region's number.
+pub fn Partition.sizes(self) -> List<Size> {
+  claim result.size == @region_of.size
+  claim every region, size in result { size == @region_of.count(other => other == region) }
+
+  var sizes = List.filled(@region_of.size, Size(0))
+  for region in @region_of { sizes[region] += 1 }
+  sizes
+}
