@@ -1,0 +1,16 @@
+// The towns of a state, and the care that their hospitals offer.
+import ./care { Specialty }
+
+// `x` and `y` are kilometers east and south of the map's corner. A town has at most one hospital,
+// and `offers` is empty if it has none.
+pub data Town { name: Text, x: u16, y: u16, population: Int, offers: List<Specialty> = [] }
+
+pub fn Town.has_hospital(self) -> Bool { not @offers.is_empty() }
+
+// Distances are in a straight line, to the nearest kilometer. So two hospitals that the page shows
+// as equally far away are treated as equally far.
+pub fn Town.km_to(self, other: Town) -> Int {
+  (across, down) = (Int(@x) - other.x, Int(@y) - other.y)
+  if across == 0 and down == 0 { return 0 }
+  F64(across * across + down * down).sqrt().round().to_int_clamped(low: 0)
+}
