@@ -1,7 +1,7 @@
 // Trips that pass up a nearer hospital.
 import ./care { Specialty }
 import ./counts { Count }
-import ./towns { Town }
+import ./town { Town }
 
 // The admissions in `trip` could have gone to the hospital in the town `nearer`.
 pub data Bypass { trip: Count, nearer: Size }
