@@ -41,6 +41,12 @@ pub spec fn admissions(flows: [Flow], region_of: [Size], region: Int, direction:
   })
 }
 
+pub spec fn misses(region_of: [Size], flows: [Flow], region: Size, target: Percent) -> Bool {
+  kept = admissions(flows, region_of, region, :kept)
+  residents = kept + admissions(flows, region_of, region, :sent)
+  residents == 0 or 100 * kept < target * residents
+}
+
 // Returns each region's balance, at the region's number.
 pub fn balances(flows: [Flow], region_of: [Size]) -> List<Balance> {
   claim result.size == region_of.size

@@ -1,5 +1,5 @@
 // Merges neighboring towns into regions, until each treats enough of its own residents.
-import ./flows { Flow, Percent, admissions, balances }
+import ./flows { Flow, Percent, balances, misses }
 import ./partition { Border, Partition }
 import ./ties { Ties }
 
@@ -27,12 +27,6 @@ spec fn may_join(
     and misses(region_of, flows, from, goal.target)
     and region_of.count(region => region == from) + region_of.count(region => region == to)
       <= goal.most_towns
-}
-
-spec fn misses(region_of: [Size], flows: [Flow], region: Size, target: Percent) -> Bool {
-  kept = admissions(flows, region_of, region, :kept)
-  residents = kept + admissions(flows, region_of, region, :sent)
-  residents == 0 or 100 * kept < target * residents
 }
 
 spec fn is_settled(partition: Partition, flows: [Flow], goal: Goal) -> Bool {

@@ -1,0 +1,46 @@
+import ./care { Care }
+import ./counts { Count }
+import ./partition { Border }
+
+const towns: List<Town> = [
+  Town { name: "West", x: 0, y: 0, population: 100, offers: [:general] },
+  Town { name: "Middle", x: 10, y: 0, population: 300 },
+  Town { name: "East", x: 50, y: 0, population: 900, offers: [:general, :cardiology] },
+]
+
+const year: List<Count> = [
+  Count { home: 0, hospital: 0, specialty: :general, urgency: :urgent, admissions: 10 },
+  Count { home: 1, hospital: 2, specialty: :general, urgency: :urgent, admissions: 4 },
+  Count { home: 1, hospital: 2, specialty: :cardiology, urgency: :urgent, admissions: 3 },
+  Count { home: 2, hospital: 2, specialty: :general, urgency: :urgent, admissions: 20 },
+]
+
+fn two_regions(care: Care) -> Regions {
+  var partition = Partition(3, [Border { a: 0, b: 1 }, Border { a: 1, b: 2 }])
+  partition.join(0, 1)
+  describe(partition, towns, towns.map(town => town.name), Study(towns, year, care), 70)
+}
+
+test "a region has the figures of all its towns" {
+  regions = two_regions(Care {})
+  expect regions.all.map(region => region.name) == ["East", "West"]
+  expect regions.of(0) == Region {
+    id: 1,
+    name: "West",
+    hub: 0,
+    towns: [0, 1],
+    population: 400,
+    balance: Balance { kept: 10, sent: 7 },
+    bed_days: Balance { kept: 50, sent: 41 },
+    bypassing: 4,
+    is_short: true,
+  }
+
+  expect regions.total() == Balance { kept: 30, sent: 7, received: 7 }
+  expect regions.short_count() == 1
+}
+
+test "a region that treats nobody is named for its largest town" {
+  region = two_regions(Care { specialty: :cardiology }).of(0)
+  expect region.name == "Middle" and not region.treats_anyone()
+}
