@@ -1,0 +1,36 @@
+// The rules, applied to the made-up state.
+import ./drawing/colors { colors_of }
+import ./made_up/official
+import ./made_up/state { borders, towns }
+import ./rules/flows { Percent }
+import ./rules/merging { Goal, Merging, merge_towns }
+import ./rules/partition { Partition }
+import ./rules/regions { Regions, describe }
+import ./rules/study { Study }
+
+pub table Scheme | label: Str {
+  traveled       | "As traveled"
+  official       | "Official"
+}
+
+// One way of dividing the state, ready to draw. `colors` has each town's.
+pub data Division { scheme: Scheme, regions: Regions, colors: List<Int?> }
+
+const town_names: List<Text> = towns.map(town => town.name)
+const official_names: List<Text> = official.assigned.map(region => region.label)
+
+pub fn merge(study: Study, goal: Goal) -> Merging {
+  merge_towns(towns.size, borders, study.flows, goal)
+}
+
+pub fn as_traveled(partition: Partition, study: Study, target: Percent) -> Division {
+  regions = describe(partition, towns, town_names, study, target)
+  Division { scheme: :traveled, colors: colors_of(regions), regions }
+}
+
+pub fn as_official(study: Study, target: Percent) -> Division {
+  regions = describe(official.regions, towns, official_names, study, target)
+  Division { scheme: :official, colors: colors_of(regions), regions }
+}
+
+pub fn Division.paint(self, town: Size) -> Int { @colors[town] else -1 }

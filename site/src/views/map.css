@@ -1,0 +1,23 @@
+/* Lines and words are sized in --px, so that they stay the same size as the map is zoomed. */
+.map {
+  --px: calc(1px / var(--zoom));
+  width: 100%;
+  height: 100%;
+  stroke-linecap: round;
+  stroke-linejoin: round;
+}
+
+.halo, .boundaries, .coast, .short { fill: none; pointer-events: none }
+.halo { stroke: light-dark(#dbe6e4, #182123); stroke-width: 18 }
+.coast { stroke: var(--ink); stroke-width: calc(1.1 * var(--px)); opacity: 0.7 }
+.boundaries { stroke: var(--ink); stroke-width: calc(1.3 * var(--px)); opacity: 0.7 }
+
+.town {
+  fill: var(--region);
+  stroke: light-dark(#ffffff90, #00000038);
+  stroke-width: calc(0.7 * var(--px));
+  transition: fill 0.35s;
+}
+
+.short { fill: url(#hatch) }
+pattern line { stroke: var(--missed); stroke-width: 1.1; opacity: 0.5 }
