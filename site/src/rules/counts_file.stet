@@ -1,0 +1,109 @@
+// Yearly counts as a CSV file, which a spreadsheet can edit.
+import csv
+import text_search
+import ./care { Specialty, Urgency }
+import ./counts { Count }
+import ./town { Town }
+
+pub const columns: List<Text> = ["year", "home", "hospital", "specialty", "urgency", "admissions"]
+
+// More than any town sends anywhere, and small enough that no total can overflow.
+const most_admissions = 10_000_000
+
+// Why a file can't be opened, in a sentence for the person who chose it.
+pub data Problem { message: Text }
+
+pub fn write_counts(towns: [Town], year: Int, counts: [Count]) -> Text {
+  var writer = csv.Writer.for_people(',')
+  writer.write_row(columns)
+  for count in counts {
+    (home, hospital) = (towns[count.home].name, towns[count.hospital].name)
+    writer.write_row([
+      "{year}",
+      home,
+      hospital,
+      count.specialty.name,
+      count.urgency.name,
+      "{count.admissions}",
+    ])
+  }
+
+  // Excel needs this mark to get the accents right.
+  "\u{feff}{writer.take_text()}"
+}
+
+// Returns the counts of each year in the file. One bad row refuses the whole file, since regions
+// drawn from the rest would be wrong and look right.
+pub fn read_counts(towns: [Town], text: Str) -> Map<Int, List<Count>> fails Problem {
+  years = read_rows(towns, text) catch csv.ParseError { line, kind } {
+    fail Problem { message: "Line {line} isn't valid CSV: {kind.message()}." }
+  }
+
+  if years.is_empty() { fail Problem { message: "The file has no counts." } }
+  years
+}
+
+fn read_rows(towns: [Town], text: Str) -> Map<Int, List<Count>> {
+  var reader = csv.named_reader(text, csv.guess_separator(text))
+  reader.rename_columns(name => plain(name))
+  if reader.names.sorted() != columns.sorted() {
+    fail Problem { message: "The first line has to name just these columns: {columns.join(", ")}." }
+  }
+
+  numbers = Map.of(List.filled_by(towns.size, it => Size(it)), it => (plain(towns[it].name), it))
+  var years = Map<Int, List<Count>>()
+  while reader.next() {
+    // Spreadsheets often leave rows of empty cells at the end.
+    if reader.row.all(it => it.is_blank()) { continue }
+    year = whole_number(reader, "year", 1900, 2200)
+    count = read_count(reader, towns, numbers)
+    edit counts = years.get_or_insert(year, [])
+    if count.admissions > 0 { counts.push(count) }
+  }
+
+  years
+}
+
+fn read_count(reader: csv.Reader, towns: [Town], numbers: Map<Text, Size>) -> Count {
+  claim if succeeds {
+    towns.get(result.hospital) is some(town)
+      and (result.admissions == 0 or town.offers.has(result.specialty))
+  }
+
+  home =
+    numbers.get(plain(cell(reader, "home"))) else fail not_a(reader, "home", "a town of this state")
+  hospital = numbers.get(plain(cell(reader, "hospital")))
+    else fail not_a(reader, "hospital", "a town of this state")
+  care = plain(cell(reader, "specialty"))
+  specialty = Specialty.all.first_where(it => care == it.name or care == plain(it.label))
+    else fail not_a(reader, "specialty", "one of {Specialty.all.map(it => it.name).join(", ")}")
+  urgency = Urgency.from_name(plain(cell(reader, "urgency")))
+    else fail not_a(reader, "urgency", "elective, urgent or emergency")
+  admissions = whole_number(reader, "admissions", 0, most_admissions)
+  if admissions > 0 and not towns[hospital].offers.has(specialty) {
+    fail not_a(reader, "hospital", "a town whose hospital offers {plain(specialty.label)}")
+  }
+
+  Count { home, hospital, specialty, urgency, admissions }
+}
+
+fn whole_number(reader: csv.Reader, column: Str, least: Size, most: Size) -> Size {
+  if cell(reader, column).parse_digits(10) is some(number) and least <= number <= most {
+    return Size(number)
+  }
+
+  fail not_a(reader, column, "a whole number from {least} to {most}")
+}
+
+fn cell(reader: csv.Reader, column: Str) -> Text {
+  (reader.get(column) else panic("the header was checked")).trim()
+}
+
+fn not_a(reader: csv.Reader, column: Str, wanted: Str) -> Problem {
+  Problem {
+    message: "Line {reader.line}: the {column} “{cell(reader, column).first_bytes(60)}” should be {wanted}.",
+  }
+}
+
+// Names match whatever their case and accents.
+fn plain(name: Str) -> Text { text_search.fold(name.trim()) }
