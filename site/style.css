@@ -29,19 +29,6 @@ body { background: var(--paper) }
 .color-10 { --region: light-dark(#e6e29a, #6a682c) }
 .color-11 { --region: light-dark(#b4bce6, #464e85) }
 
-.masthead {
-  display: flex;
-  flex-wrap: wrap;
-  align-items: center;
-  justify-content: space-between;
-  gap: 0.75rem 1.5rem;
-  padding: 0.7rem 1.25rem;
-
-  & h1 { font-size: 1.5rem; font-weight: 600; line-height: 1.15 }
-  & em { color: var(--primary-text) }
-  & p { margin: 0; color: var(--muted-foreground) }
-}
-
 .workbench {
   display: grid;
   grid-template: minmax(0, 1fr) / 17rem minmax(0, 1fr);

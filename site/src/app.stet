@@ -1,7 +1,7 @@
 // The dashboard. Its choices are kept in the address, so a link shows what its sender saw.
 import extra/zoomable/zoom { Zoom }
 import ./atlas
-import ./made_up/admissions
+import ./dataset
 import ./made_up/state { towns }
 import ./rules/care { Care, Specialty, Urgency }
 import ./rules/study { Study }
@@ -9,8 +9,10 @@ import ./views/controls {
   GoalSliders, Limit, SpecialtyPicker, Target, UrgencyPicker, goal_of, no_limit,
 }
 import ./views/map { StateMap }
+import ./views/masthead { Masthead }
 
 view Page(
+  edit year: Int? = none,
   edit specialty: Specialty? = none,
   edit urgency: Urgency? = none,
   edit target: Target = 70,
@@ -18,20 +20,14 @@ view Page(
 ) at "/" {
   var zoomed = Zoom()
 
-  live counts = admissions.counts_in(admissions.last_year)
+  live shown_year = dataset.nearest_year(@year)
+  live counts = dataset.counts_in(@shown_year)
   live goal = goal_of(@target, @limit)
   live study = Study(towns, @counts, Care { specialty: @specialty, urgency: @urgency })
   live merging = atlas.merge(@study, @goal)
   live traveled = atlas.as_traveled(@merging.outcome, @study, @target)
 
-  <header class="masthead">
-    <hgroup>
-      <h1>"Hospital Regions " <em>"as Traveled"</em></h1>
-      <p>
-        "Where the people of {state.name} really go for care. The state and its counts are made up."
-      </p>
-    </hgroup>
-  </header>
+  <Masthead year={@shown_year} on.year={@year = value}/>
   <main>
     <div class="workbench">
       <section class="controls" aria-label="Choices">

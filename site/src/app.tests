@@ -1,10 +1,7 @@
-import test_tabs { BrowserTab, css, open_tab }
+import test_tabs { css, open_tab }
+import ./helpers { region_of }
 
 with test_tabs
-
-fn region_of(tab: BrowserTab, town: Str) -> Text? {
-  tab.attribute(css(`.traveled [data-town="` + town + `"]`), "data-region")
-}
 
 test "a specialty redraws the regions, and the address keeps the choice" {
   tab = open_tab("/")

@@ -1,0 +1,46 @@
+// Where the counts come from: the made-up years, or a file that the person has opened.
+import ./made_up/admissions { first_year, last_year }
+import ./made_up/state { towns }
+import ./rules/counts { Count }
+import ./rules/counts_file { Problem, read_counts, write_counts }
+
+const largest_file = 20_000_000
+
+data Opened { name: Text, years: Map<Int, List<Count>> }
+
+var opened: Opened? = none
+
+pub live file_name: Text? = @opened?.name
+
+pub live years: List<Int> = if @opened is some(file) {
+  file.years.keys().sorted()
+} else {
+  List.filled_by(last_year - first_year + 1, i => first_year + i)
+}
+
+// Returns the year that's asked for if it has counts, or else the latest that has.
+pub fn nearest_year(wanted: Int?) -> Int {
+  if wanted is some(year) and @years.has(year) { return year }
+  @years.last() else panic("a file with no years is refused")
+}
+
+pub fn counts_in(year: Int) -> List<Count> {
+  if @opened is some(file) { file.years.get(year) else [] } else { admissions.counts_in(year) }
+}
+
+// If the file is refused, the counts stay as they were.
+pub fn open(file: File) fails Problem {
+  if Files.size(file) > largest_file { fail Problem { message: "The file is larger than 20 MB." } }
+  text = (await Files.read_text(file)) else fail Problem {
+    message: "The file isn't UTF-8 text. In a spreadsheet, save it as “CSV UTF-8”.",
+  }
+
+  @opened = Opened { name: Files.name(file), years: read_counts(towns, text) }
+}
+
+pub fn close() { @opened = none }
+
+pub fn download(year: Int) {
+  text = write_counts(towns, year, counts_in(year))
+  Files.download(Files.from_bytes("admissions-{year}.csv", "text/csv", text))
+}

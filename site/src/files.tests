@@ -1,0 +1,49 @@
+import test_tabs { css, open_tab }
+import ./app
+import ./helpers { header, open_file }
+
+with test_tabs
+
+const two_years =
+  header + "2019,Umburana,Umburana,general,urgent,5\n2018,Umburana,Umburana,obstetrics,urgent,5\n"
+
+test "a file's years replace the made-up ones, until those are asked for again" {
+  tab = open_tab("/?year=2024")
+  expect tab.value("Year") == "2024"
+  open_file(tab, "mine.csv", two_years)
+  expect tab.has_text(css("hgroup"), "The counts are from mine.csv.")
+    and tab.count(css("dialog")) == 0
+  expect tab.texts(css("option")) == ["2018", "2019"] and tab.value("Year") == "2019"
+  expect tab.texts(css(".specialty small"))[1..3] == ["1 region", "No admissions"]
+  tab.type("Year", "2018")
+  expect tab.texts(css(".specialty small"))[1..3] == ["No admissions", "1 region"]
+  tab.click("Open counts")
+  tab.click("Use the made-up counts")
+  expect tab.value("Year") == "2026" and tab.has_text(css("hgroup"), "made up")
+}
+
+test "a bad file is explained, and leaves the counts alone" {
+  tab = open_tab("/")
+  open_file(tab, "mine.csv", two_years)
+  open_file(tab, "bad.csv", header + "2020,Umburana,Umburana,oncology,urgent,5")
+  expect tab.texts(css(".alert")) == [
+    "bad.csv wasn't opened. Line 2: the hospital “Umburana” should be a town whose hospital offers oncology.",
+  ]
+  open_file(tab, "latin.csv", [0xe7, 0xe1])
+  expect tab.has_text(css(".alert"), "isn't UTF-8")
+  tab.click("Close")
+  expect tab.has_text(css("hgroup"), "mine.csv") and tab.value("Year") == "2019"
+  tab.click("Open counts")
+  expect tab.count(css(".alert")) == 0
+}
+
+test "a downloaded year opens again, and gives the same regions" {
+  tab = open_tab("/?year=2023")
+  regions = tab.texts(css(".specialty small"))
+  tab.click("Open counts")
+  tab.click("Download 2023")
+  download = tab.downloads()[0]
+  open_file(tab, download.name, download.body)
+  expect tab.has_text(css("hgroup"), "admissions-2023.csv")
+  expect tab.texts(css(".specialty small")) == regions
+}

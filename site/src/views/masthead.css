@@ -1,0 +1,16 @@
+.masthead {
+  display: flex;
+  flex-wrap: wrap;
+  align-items: center;
+  justify-content: space-between;
+  gap: 0.75rem 1.5rem;
+  padding: 0.7rem 1.25rem;
+
+  & h1 { font-size: 1.5rem; font-weight: 600; line-height: 1.15 }
+  & em { color: var(--primary-text) }
+  & p { margin: 0; color: var(--muted-foreground) }
+}
+
+.masthead select { width: auto }
+
+pre { font-size: 0.8rem }
