@@ -9,6 +9,7 @@
   --sheet: light-dark(#fffdf9, #1c2224);
   --sea: light-dark(#e7eeec, #101617);
   --ink: light-dark(#1f2d30, #e9efed);
+  --crossing: light-dark(#c2410c, #ffa25e);
   --missed: light-dark(#b3261e, #ff8a7d);
 }
 

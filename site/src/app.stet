@@ -41,7 +41,7 @@ view Page(
         <GoalSliders target={edit @target} limit={edit @limit}/>
       </section>
       <section class="stage" aria-label="Maps">
-        <div class="maps"><StateMap division={@traveled} zoom={edit @zoomed}/></div>
+        <div class="maps"><StateMap division={@traveled} study={@study} zoom={edit @zoomed}/></div>
       </section>
     </div>
   </main>

@@ -1,4 +1,4 @@
-import test_tabs { BrowserTab, css }
+import test_tabs { BrowserTab, css, open_tab }
 
 pub const header = "year,home,hospital,specialty,urgency,admissions\n"
 
@@ -10,4 +10,31 @@ pub fn open_file(tab: BrowserTab, name: Str, bytes: [u8]) {
   if not tab.is_visible("Choose a CSV file") { tab.click("Open counts") }
   tab.add_file(name, "text/csv", bytes)
   tab.drop_files(css(".drop-zone"), [name])
+}
+
+// A year that's small enough to work out by hand. Porto Araçá and its neighbor Ibinhama are in the
+// official region Metropolitana. Santa Iolanda is in Agreste, and its neighbor Jacitinã is in
+// Chapada, along with Campo do Umbu, whose small hospital has only general medicine.
+const small_year = """
+  2026,Porto Araçá,Porto Araçá,general,urgent,1000
+  2026,Porto Araçá,Santa Iolanda,oncology,elective,50
+  2026,Ibinhama,Porto Araçá,oncology,elective,150
+  2026,Santa Iolanda,Santa Iolanda,general,urgent,600
+  2026,Santa Iolanda,Porto Araçá,neurosurgery,emergency,100
+  2026,Jacitinã,Santa Iolanda,oncology,elective,200
+  2026,Jacitinã,Santa Iolanda,oncology,urgent,19
+  2026,Jacitinã,Porto Araçá,general,urgent,30
+  2026,Jacitinã,Porto Araçá,oncology,elective,11
+  2026,Jacitinã,Campo do Umbu,general,urgent,40
+  """
+
+pub fn open_small_year(address: Str = "/") -> BrowserTab {
+  tab = open_tab(address)
+  open_file(tab, "small.csv", header + small_year)
+  tab
+}
+
+// Returns an attribute of every element that matches, in alphabetical order.
+pub fn attributes(tab: BrowserTab, selector: Str, name: Str) -> List<Text> {
+  List.filled_by(tab.count(css(selector)), i => tab.attribute(css(":nth-child({i + 1} of {selector})"), name) else "").sorted()
 }

@@ -7,6 +7,7 @@ import ./town { Town }
 
 // `bed_days` has the same trips as `flows`, but counts the days that they keep a bed.
 pub data Study {
+  care: Care,
   counts: List<Count>,
   flows: List<Flow>,
   bed_days: List<Flow>,
@@ -16,6 +17,7 @@ pub data Study {
 pub fn Study.new(towns: [Town], year: [Count], care: Care) -> Study {
   counts = counts_of(care, year)
   Study {
+    care,
     counts,
     flows: flows_of(counts),
     bed_days: flows_of(counts.map(count => Count {

@@ -21,3 +21,25 @@
 
 .short { fill: url(#hatch) }
 pattern line { stroke: var(--missed); stroke-width: 1.1; opacity: 0.5 }
+
+.flows, .seats, .labels { pointer-events: none }
+.inside { fill: var(--ink); opacity: 0.34 }
+.crossing { fill: var(--crossing); opacity: 0.72 }
+
+.seat { fill: var(--ink); opacity: 0.55 }
+.hospital circle { fill: var(--sheet); stroke: var(--ink); stroke-width: calc(1.1 * var(--px)) }
+.hospital path { stroke: var(--ink); stroke-linecap: butt }
+
+.labels text {
+  fill: var(--ink);
+  stroke: var(--sheet);
+  stroke-width: 3.5px;
+  stroke-opacity: 0.85;
+  paint-order: stroke;
+  font-size: 13px;
+  font-weight: 650;
+  text-anchor: middle;
+
+  & .share { font-size: 12px; font-weight: 500 }
+  &.missed .share { fill: var(--missed); font-weight: 700 }
+}

@@ -1,10 +1,15 @@
 // The map of the state, divided one way.
 import extra/zoomable { Zoom, Zoomable }
 import ../atlas { Division }
+import ../drawing/arcs { arcs_of, largest_trip }
+import ../drawing/labels { labels_of }
 import ../drawing/shapes
 import ../made_up/state { towns }
+import ../rules/regions { treated_in_each }
+import ../rules/study { Study }
+import ../words
 
-pub view StateMap(division: Division, edit zoom: Zoom) {
+pub view StateMap(division: Division, study: Study, edit zoom: Zoom) {
   <Zoomable label="Map, {division.scheme.label}" zoom={edit @zoom} most={4.0} fills={true}>
     <svg class="map {division.scheme.name}" viewBox="10 5 730 660" style.--zoom={@zoom.scale}>
       <defs>
@@ -22,6 +27,9 @@ pub view StateMap(division: Division, edit zoom: Zoom) {
       <Land division={division}/>
       <path class="boundaries" d={shapes.boundaries(division.regions.partition.region_of)}/>
       <path class="coast" d={shapes.state_outline}/>
+      <Flows division={division} study={study} zoom={@zoom.scale}/>
+      <Hospitals study={study} zoom={@zoom.scale}/>
+      <Labels division={division} size={1.0 / @zoom.scale}/>
     </svg>
   </Zoomable>
 }
@@ -42,6 +50,56 @@ view Land(division: Division) {
         d={region.towns.map(town => shapes.town_shapes[town]).join("")}
         data-region={region.name}
       />
+    }
+  </g>
+}
+
+view Flows(division: Division, study: Study, zoom: F64) {
+  live drawn = arcs_of(study.flows, largest_trip(study.flows))
+
+  <g class="flows">
+    for arc in @drawn key (arc.flow.home, arc.flow.hospital) {
+      <path
+        class={if division.regions.are_together(arc.flow.home, arc.flow.hospital) { "inside" } else { "crossing" }}
+        d={arc.path(zoom)}
+        data-trip={words.trip(arc.flow.home, arc.flow.hospital)}
+      />
+    }
+  </g>
+}
+
+// A hospital grows with the admissions that it takes. One that offers none of the chosen care
+// is drawn as a plain town.
+view Hospitals(study: Study, zoom: F64) {
+  live treated = treated_in_each(towns.size, study)
+  live most = F64(max(@treated.max() else 1, 1))
+
+  <g class="seats">
+    for number, town in towns key number {
+      if town.offers.any(specialty => (study.care.specialty else specialty) == specialty) {
+        radius = (3.2 + 8.0 * (F64(@treated[number]) / @most).sqrt()) / zoom.sqrt()
+        arm = radius * 0.55
+        <g class="hospital" transform="translate({town.x} {town.y})" data-hospital={town.name}>
+          <circle r={radius}/>
+          <path d="M{-arm} 0H{arm}M0 {-arm}V{arm}" stroke-width={radius * 0.36}/>
+        </g>
+      } else {
+        <circle class="seat" cx={town.x} cy={town.y} r={1.3 / zoom.sqrt()}/>
+      }
+    }
+  </g>
+}
+
+view Labels(division: Division, size: F64) {
+  <g class="labels">
+    for label in labels_of(division, size) key label.region.id {
+      <text transform="translate({label.at.x} {label.at.y}) scale({size})" class.missed={label.region.is_short}>
+        <tspan>{label.region.name}</tspan>
+        <tspan class="share" x="0" y="14">
+          if label.region.is_short { "▼ " }
+          {words.kept_share(label.region.balance)}
+        </tspan>
+      </text>
     }
   </g>
 }
