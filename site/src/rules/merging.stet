@@ -60,6 +60,7 @@ pub fn merge_towns(town_count: Size, borders: [Border], flows: [Flow], goal: Goa
 
 // Picks the short region that sends the largest share of its residents to one neighbor. So regions
 // spread outward from the hospitals, and a town whose hospital isn't next door waits for it.
+// Between equal shares, a region joins the neighbor that sends it the most.
 fn next_merge(partition: Partition, flows: [Flow], ties: Ties, goal: Goal) -> Merge? {
   claim (result is none) == is_settled(partition, flows, goal)
 
@@ -71,7 +72,7 @@ fn next_merge(partition: Partition, flows: [Flow], ties: Ties, goal: Goal) -> Me
 
   standing = balances(flows, partition.region_of)
   sizes = partition.sizes()
-  var best: Merge? = none
+  var best: Merge? = none, strongest = (0.0, 0)
   for border in partition.borders {
     for (joining, joined) in [(border.a, border.b), (border.b, border.a)] {
       (from, to) = (partition.region_of[joining], partition.region_of[joined])
@@ -84,7 +85,8 @@ fn next_merge(partition: Partition, flows: [Flow], ties: Ties, goal: Goal) -> Me
         residents: standing[from].residents(),
       }
 
-      if best is not some(other) or merge.share() > other.share() { best = merge }
+      strength = (merge.share(), ties.between(to, from))
+      if best is none or strength > strongest { (best, strongest) = (merge, strength) }
     }
   }
 

@@ -50,6 +50,12 @@ test "an island stays alone, and a town with no admissions joins a neighbor" {
   expect merging.outcome.region_of == [0, 0, 2]
 }
 
+test "a town with no admissions of its own joins the neighbor that its hospital serves" {
+  flows = flows_of([(0, 0, 10), (2, 2, 10), (2, 1, 1)])
+  merging = merge_towns(3, in_a_row(3), flows, Goal { target: 70, most_towns: 3 })
+  expect merging.outcome.region_of == [0, 2, 2]
+}
+
 type Town = Size where it < 7
 
 test "each merge is the strongest tie of a short region, by a fresh count" (
