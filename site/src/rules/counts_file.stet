@@ -80,7 +80,8 @@ fn read_count(reader: csv.Reader, towns: [Town], numbers: Map<Text, Size>) -> Co
   urgency = Urgency.from_name(plain(cell(reader, "urgency")))
     else fail not_a(reader, "urgency", "elective, urgent or emergency")
   admissions = whole_number(reader, "admissions", 0, most_admissions)
-  if admissions > 0 and not towns[hospital].offers.has(specialty) {
+  is_offered = towns[hospital].offers.has(specialty)
+  if admissions > 0 and not is_offered {
     fail not_a(reader, "hospital", "a town whose hospital offers {plain(specialty.label)}")
   }
 
