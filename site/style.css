@@ -10,6 +10,7 @@
   --sea: light-dark(#e7eeec, #101617);
   --ink: light-dark(#1f2d30, #e9efed);
   --crossing: light-dark(#c2410c, #ffa25e);
+  --overlay: light-dark(#1e2a78, #ffffff);
   --missed: light-dark(#b3261e, #ff8a7d);
 }
 
@@ -32,7 +33,7 @@ body { background: var(--paper) }
 
 .workbench {
   display: grid;
-  grid-template: minmax(0, 1fr) / 17rem minmax(0, 1fr);
+  grid-template: minmax(0, 1fr) / 17rem minmax(0, 1fr) 24rem;
   gap: 1rem;
   height: max(40rem, 100dvh - 4.6rem);
   padding: 0 1.25rem 1rem;
@@ -54,4 +55,42 @@ body { background: var(--paper) }
   background: var(--sea);
 }
 
-.maps { flex: 1; min-height: 0 }
+.toolbar {
+  display: flex;
+  flex-wrap: wrap;
+  align-items: center;
+  justify-content: space-between;
+  gap: 0.5rem;
+  padding: 0.5rem;
+  border-bottom: 1px solid var(--border);
+  background: var(--sheet);
+}
+
+.panel {
+  display: flex;
+  flex-direction: column;
+  gap: 1rem;
+  overflow-y: auto;
+  padding: 1rem 1.1rem;
+  border: 1px solid var(--border);
+  border-radius: 12px;
+  background: var(--sheet);
+
+  & > * { flex: none }
+  & h2 { margin: 0.15rem 0 0.35rem; font: 600 1.7rem / 1.12 var(--font-heading) }
+  & header p { margin: 0 }
+
+  & h3 {
+    display: flex;
+    align-items: baseline;
+    justify-content: space-between;
+    gap: 0.5rem;
+    margin: 0 0 0.3rem;
+    font: 650 0.875rem var(--font-sans);
+    letter-spacing: 0;
+
+    & small { color: var(--muted-foreground); font-size: 0.8rem; font-weight: 400 }
+  }
+}
+
+.eyebrow { color: var(--muted-foreground); font-size: 0.72rem; font-weight: 600; letter-spacing: 0.06em; text-transform: uppercase }

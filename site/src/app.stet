@@ -1,6 +1,5 @@
 // The dashboard. Its choices are kept in the address, so a link shows what its sender saw.
-import extra/zoomable/zoom { Zoom }
-import ./atlas
+import ./atlas { Scheme }
 import ./dataset
 import ./made_up/state { towns }
 import ./rules/care { Care, Specialty, Urgency }
@@ -10,6 +9,8 @@ import ./views/controls {
 }
 import ./views/map { StateMap }
 import ./views/masthead { Masthead }
+import ./views/overview { Overview }
+import ./views/stage { MapKey, MapSwitch }
 
 view Page(
   edit year: Int? = none,
@@ -17,15 +18,18 @@ view Page(
   edit urgency: Urgency? = none,
   edit target: Target = 70,
   edit limit: Limit = no_limit,
+  edit scheme: Scheme = :traveled,
+  edit overlay: Bool = false,
 ) at "/" {
-  var zoomed = Zoom()
-
   live shown_year = dataset.nearest_year(@year)
   live counts = dataset.counts_in(@shown_year)
   live goal = goal_of(@target, @limit)
   live study = Study(towns, @counts, Care { specialty: @specialty, urgency: @urgency })
   live merging = atlas.merge(@study, @goal)
   live traveled = atlas.as_traveled(@merging.outcome, @study, @target)
+  live official = atlas.as_official(@study, @target)
+  live division = if @scheme == :official { @official } else { @traveled }
+  live other = if @scheme == :official { @traveled } else { @official }
 
   <Masthead year={@shown_year} on.year={@year = value}/>
   <main>
@@ -41,8 +45,23 @@ view Page(
         <GoalSliders target={edit @target} limit={edit @limit}/>
       </section>
       <section class="stage" aria-label="Maps">
-        <div class="maps"><StateMap division={@traveled} study={@study} zoom={edit @zoomed}/></div>
+        <div class="toolbar"><MapSwitch scheme={edit @scheme} overlay={edit @overlay}/></div>
+        <StateMap
+          division={@division}
+          overlay={if @overlay { @other } else { none }}
+          study={@study}
+        />
+        <MapKey overlay={if @overlay { @scheme.other() } else { none }}/>
       </section>
+      <aside class="panel" aria-label="Details">
+        <Overview
+          traveled={@traveled}
+          official={@official}
+          study={@study}
+          year={@shown_year}
+          target={@target}
+        />
+      </aside>
     </div>
   </main>
 }

@@ -13,6 +13,10 @@ pub table Scheme | label: Str {
   official       | "Official"
 }
 
+pub fn Scheme.other(self) -> Scheme {
+  if self == :official { :traveled } else { :official }
+}
+
 // One way of dividing the state, ready to draw. `colors` has each town's.
 pub data Division { scheme: Scheme, regions: Regions, colors: List<Int?> }
 
@@ -33,4 +37,5 @@ pub fn as_official(study: Study, target: Percent) -> Division {
   Division { scheme: :official, colors: colors_of(regions), regions }
 }
 
+// The number in the name of a town's color class.
 pub fn Division.paint(self, town: Size) -> Int { @colors[town] else -1 }

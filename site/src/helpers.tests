@@ -36,5 +36,10 @@ pub fn open_small_year(address: Str = "/") -> BrowserTab {
 
 // Returns an attribute of every element that matches, in alphabetical order.
 pub fn attributes(tab: BrowserTab, selector: Str, name: Str) -> List<Text> {
-  List.filled_by(tab.count(css(selector)), i => tab.attribute(css(":nth-child({i + 1} of {selector})"), name) else "").sorted()
+  List
+    .filled_by(
+      tab.count(css(selector)),
+      i => tab.attribute(css(":nth-child({i + 1} of {selector})"), name) else "",
+    )
+    .sorted()
 }

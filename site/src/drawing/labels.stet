@@ -17,11 +17,18 @@ pub fn labels_of(division: Division, size: F64) -> List<Label> {
   for region in division.regions.all {
     if division.scheme == :traveled and not region.treats_anyone() { continue }
     half_width = F64(region.name.char_count()) * letter_width * size / 2.0
-    anchor = if division.scheme == :traveled { seat_of(towns[region.hub]) } else { middle_of(region) }
+    anchor = if division.scheme == :traveled {
+      seat_of(towns[region.hub])
+    } else {
+      middle_of(region)
+    }
+
     x = anchor.x.clamp(15.0 + half_width, 735.0 - half_width)
     shifts = if division.scheme == :traveled { [23.0, -27.0] } else { [0.0, -20.0] }
-    choices = shifts.map(shift => Label { region, at: Point { x, y: anchor.y + shift * size }, half_width })
-    if choices.first_where(choice => not labels.any(other => overlap(choice, other, size))) is some(label) {
+    choices =
+      shifts.map(shift => Label { region, at: Point { x, y: anchor.y + shift * size }, half_width })
+    if choices.first_where(choice => not labels.any(other => overlap(choice, other, size)))
+        is some(label) {
       labels.push(label)
     }
   }
@@ -38,5 +45,6 @@ fn middle_of(region: Region) -> Point {
 }
 
 fn overlap(a: Label, b: Label, size: F64) -> Bool {
-  (a.at.x - b.at.x).abs() < a.half_width + b.half_width and (a.at.y - b.at.y).abs() < line_height * size
+  (a.at.x - b.at.x).abs() < a.half_width + b.half_width
+    and (a.at.y - b.at.y).abs() < line_height * size
 }

@@ -1,13 +1,14 @@
+.frame { flex: 1; min-height: 0 }
+
 /* Lines and words are sized in --px, so that they stay the same size as the map is zoomed. */
 .map {
-  --px: calc(1px / var(--zoom));
   width: 100%;
   height: 100%;
   stroke-linecap: round;
   stroke-linejoin: round;
 }
 
-.halo, .boundaries, .coast, .short { fill: none; pointer-events: none }
+.halo, .overlay, .boundaries, .coast, .short { fill: none; pointer-events: none }
 .halo { stroke: light-dark(#dbe6e4, #182123); stroke-width: 18 }
 .coast { stroke: var(--ink); stroke-width: calc(1.1 * var(--px)); opacity: 0.7 }
 .boundaries { stroke: var(--ink); stroke-width: calc(1.3 * var(--px)); opacity: 0.7 }
@@ -42,4 +43,15 @@ pattern line { stroke: var(--missed); stroke-width: 1.1; opacity: 0.5 }
 
   & .share { font-size: 12px; font-weight: 500 }
   &.missed .share { fill: var(--missed); font-weight: 700 }
+}
+
+.overlay {
+  stroke: var(--overlay);
+  stroke-width: calc(2.4 * var(--px));
+  stroke-dasharray: calc(4 * var(--px)) calc(4.5 * var(--px));
+}
+
+.scale {
+  & path { fill: none; stroke: var(--muted-foreground); stroke-width: var(--px) }
+  & text { fill: var(--muted-foreground); font-size: 11px; text-anchor: middle }
 }

@@ -1,4 +1,5 @@
 // The map of the state, divided one way.
+import browser
 import extra/zoomable { Zoom, Zoomable }
 import ../atlas { Division }
 import ../drawing/arcs { arcs_of, largest_trip }
@@ -9,29 +10,52 @@ import ../rules/regions { treated_in_each }
 import ../rules/study { Study }
 import ../words
 
-pub view StateMap(division: Division, study: Study, edit zoom: Zoom) {
-  <Zoomable label="Map, {division.scheme.label}" zoom={edit @zoom} most={4.0} fills={true}>
-    <svg class="map {division.scheme.name}" viewBox="10 5 730 660" style.--zoom={@zoom.scale}>
-      <defs>
-        <pattern
-          id="hatch"
-          width="6"
-          height="6"
-          patternUnits="userSpaceOnUse"
-          patternTransform="rotate(45)"
-        >
-          <line x1="3" x2="3" y2="6"/>
-        </pattern>
-      </defs>
-      <path class="halo" d={shapes.state_outline}/>
-      <Land division={division}/>
-      <path class="boundaries" d={shapes.boundaries(division.regions.partition.region_of)}/>
-      <path class="coast" d={shapes.state_outline}/>
-      <Flows division={division} study={study} zoom={@zoom.scale}/>
-      <Hospitals study={study} zoom={@zoom.scale}/>
-      <Labels division={division} size={1.0 / @zoom.scale}/>
-    </svg>
-  </Zoomable>
+// `overlay` is another division, whose boundaries are drawn over this one.
+pub view StateMap(division: Division, overlay: Division?, study: Study) {
+  var zoom = Zoom()
+
+  // How many of the map's kilometers a pixel covers, before any zoom.
+  var km_per_pixel = 1.0
+
+  fn watch_size(frame: HTMLElement) {
+    ResizeObserver(_ => {
+      @km_per_pixel =
+        max(730.0 / F64(max(frame.client_width, 1)), 660.0 / F64(max(frame.client_height, 1)))
+    }).observe(frame)
+  }
+
+  // On a small map the words shrink a little, so that they leave some of it in sight.
+  live pixel = min(@km_per_pixel, 1.7) / @zoom.scale
+
+  <div class="frame" on.mount={watch_size(element)}>
+    <Zoomable label="Map, {division.scheme.label}" zoom={edit @zoom} most={4.0} fills={true}>
+      <svg class="map {division.scheme.name}" viewBox="10 5 730 660" style.--px="{@pixel}px">
+        <defs>
+          <pattern
+            id="hatch"
+            width="6"
+            height="6"
+            patternUnits="userSpaceOnUse"
+            patternTransform="rotate(45)"
+          >
+            <line x1="3" x2="3" y2="6"/>
+          </pattern>
+        </defs>
+        <path class="halo" d={shapes.state_outline}/>
+        <Land division={division}/>
+        if overlay is some(other) {
+          <path class="overlay" d={shapes.boundaries(other.regions.partition.region_of)}/>
+        }
+        <Flows division={division} study={study} zoom={@zoom.scale}/>
+        <Hospitals study={study} zoom={@zoom.scale}/>
+        <Labels division={division} size={@pixel}/>
+        <g class="scale" transform="translate(60 620)">
+          <path d="M0 -4V0H100V-4"/>
+          <text transform="translate(50 -6) scale({@pixel})">"100 km"</text>
+        </g>
+      </svg>
+    </Zoomable>
+  </div>
 }
 
 view Land(division: Division) {
@@ -51,6 +75,8 @@ view Land(division: Division) {
         data-region={region.name}
       />
     }
+    <path class="boundaries" d={shapes.boundaries(division.regions.partition.region_of)}/>
+    <path class="coast" d={shapes.state_outline}/>
   </g>
 }
 
@@ -60,7 +86,13 @@ view Flows(division: Division, study: Study, zoom: F64) {
   <g class="flows">
     for arc in @drawn key (arc.flow.home, arc.flow.hospital) {
       <path
-        class={if division.regions.are_together(arc.flow.home, arc.flow.hospital) { "inside" } else { "crossing" }}
+        class={
+          if division.regions.are_together(arc.flow.home, arc.flow.hospital) {
+            "inside"
+          } else {
+            "crossing"
+          }
+        }
         d={arc.path(zoom)}
         data-trip={words.trip(arc.flow.home, arc.flow.hospital)}
       />
@@ -93,7 +125,10 @@ view Hospitals(study: Study, zoom: F64) {
 view Labels(division: Division, size: F64) {
   <g class="labels">
     for label in labels_of(division, size) key label.region.id {
-      <text transform="translate({label.at.x} {label.at.y}) scale({size})" class.missed={label.region.is_short}>
+      <text
+        transform="translate({label.at.x} {label.at.y}) scale({size})"
+        class.missed={label.region.is_short}
+      >
         <tspan>{label.region.name}</tspan>
         <tspan class="share" x="0" y="14">
           if label.region.is_short { "▼ " }

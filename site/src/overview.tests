@@ -1,0 +1,56 @@
+import test_tabs { css }
+import ./app
+import ./helpers { attributes, open_small_year }
+
+with test_tabs
+
+test "the overview compares the two maps" {
+  tab = open_small_year()
+
+  // Of 2,200 admissions, 410 cross an official boundary and 191 a traveled one. Those that pass a
+  // nearer hospital are Porto Araçá's 50, and the 30 and 11 that Jacitinã sends there.
+  expect tab.texts(css(".panel h2")) == ["19% of admissions cross an official boundary."]
+  expect tab.is_visible(
+    "With the regions as traveled, 9% do. There were 2,200 in all, and 4% passed a nearer hospital."
+  )
+  expect tab.texts(css(".balance"))
+    == ["Between regions, 191 sent = 191 received", "Between regions, 410 sent = 410 received"]
+  expect tab.texts(css(".panel h3 small"))
+    == ["2 of 2 treat 70% of their own", "2 of 10 treat 70% of their own"]
+  expect tab.texts(css(".list-official .region:not(.missed)"))
+    == ["Metropolitana 95%", "Agreste 85%"]
+  expect tab.texts(css(".list-official .missed .share")).filter(it => it != "▼ –") == ["▼ 13%"]
+  expect tab.attribute(css(".list-official li:first-child .filled"), "style") == "width: 95.8%;"
+}
+
+test "the official map marks the regions that miss the target, as the target moves" {
+  tab = open_small_year()
+  tab.click("Official")
+  expect tab.count(css(".map.traveled")) == 0
+  expect tab.count(css(".map .short")) == 8
+  expect attributes(tab, "path.crossing", "data-trip").has("Jacitinã → Santa Iolanda")
+
+  // Agreste keeps 600 of 700, which is 85.7%.
+  tab.type("Target", "85")
+  expect tab.count(css(`.short[data-region="Agreste"]`)) == 0
+  tab.type("Target", "86")
+  expect tab.count(css(`.short[data-region="Agreste"]`)) == 1
+}
+
+test "each map can have the other's boundaries over it" {
+  tab = open_small_year()
+  traveled = tab.attribute(css(".map .boundaries"), "d")
+  tab.click("Overlay official lines")
+  official = tab.attribute(css(".map .overlay"), "d")
+  tab.click("Official")
+  expect tab.attribute(css(".map .boundaries"), "d") == official and official != traveled
+  expect tab.attribute(css(".map .overlay"), "d") == traveled
+  tab.click("Overlay traveled lines")
+  expect tab.count(css(".overlay")) == 0
+}
+
+test "care that nobody was admitted for says so" {
+  tab = open_small_year()
+  tab.click("Pediatrics")
+  expect tab.texts(css(".panel h2")) == ["There are no admissions of this kind."]
+}

@@ -1,0 +1,75 @@
+// The whole state: how the official regions compare with the traveled ones.
+import ../atlas { Division }
+import ../rules/flows { Percent }
+import ../rules/regions { Region }
+import ../rules/study { Study }
+import ../words
+
+pub view Overview(
+  traveled: Division,
+  official: Division,
+  study: Study,
+  year: Int,
+  target: Percent,
+) {
+  live total = study.admissions()
+
+  <header>
+    <p class="eyebrow">"{study.care.label()} · {year}"</p>
+    if @total == 0 {
+      <h2>"There are no admissions of this kind."</h2>
+      <p>"Choose another specialty, urgency or year."</p>
+    } else {
+      <h2>
+        <em>{words.share(official.regions.total().sent, @total)}</em>
+        " of admissions cross an official boundary."
+      </h2>
+      <p>
+        "With the regions as traveled, {words.share(traveled.regions.total().sent, @total)} do. "
+        "There were {@total.with_commas()} in all, and {words.share(study.bypassing(), @total)} passed a nearer hospital."
+      </p>
+    }
+  </header>
+  if @total > 0 {
+    <RegionList division={traveled} target={target}/>
+    <RegionList division={official} target={target}/>
+  }
+}
+
+view RegionList(division: Division, target: Percent) {
+  live regions = division.regions
+  live meeting = @regions.all.size - @regions.short_count()
+
+  <section class="list-{division.scheme.name}">
+    <h3>
+      {division.scheme.label}
+      <small>"{@meeting} of {@regions.all.size} treat {target}% of their own"</small>
+    </h3>
+    <ul>
+      for region in @regions.all {
+        <li>
+          <div class="region color-{division.paint(region.hub)}" class.missed={region.is_short}>
+            <span class="name">{region.name}</span>
+            <Meter region={region} target={target}/>
+            <span class="share">
+              if region.is_short { "▼ " } {words.kept_share(region.balance)}
+            </span>
+          </div>
+        </li>
+      }
+    </ul>
+    <p class="balance">
+      "Between regions, {@regions.total().sent.with_commas()} sent = {@regions.total().received.with_commas()} received"
+    </p>
+  </section>
+}
+
+// A bar for the share of its residents that a region treats, with a tick at the target.
+pub view Meter(region: Region, target: Percent) {
+  live filled = 100.0 * F64(region.balance.kept) / F64(max(region.balance.residents(), 1))
+
+  <span class="meter" class.missed={region.is_short} aria-hidden="true">
+    <span class="filled" style.width="{@filled.round_to(1)}%"></span>
+    <span class="tick" style.left="{target}%"></span>
+  </span>
+}
