@@ -16,6 +16,11 @@
 
 body { background: var(--paper) }
 
+/* The color of each kind of trip. */
+.imports { --lens: light-dark(#1558b0, #86b9ff) }
+.sends { --lens: var(--crossing) }
+.bypasses { --lens: light-dark(#8b1fa8, #e3a2f7) }
+
 /* A region's color. It's gray, as color--1, if the region treats nobody. */
 .color--1 { --region: light-dark(#dedbd4, #363b3c) }
 .color-0 { --region: light-dark(#f2cf7e, #7d6526) }

@@ -1,15 +1,18 @@
 // The dashboard. Its choices are kept in the address, so a link shows what its sender saw.
-import ./atlas { Scheme }
+import widgets/tooltips { Tooltips }
+import ./atlas { Comparison, Scheme }
 import ./dataset
 import ./made_up/state { towns }
 import ./rules/care { Care, Specialty, Urgency }
 import ./rules/study { Study }
+import ./selection { Lens, Selection }
 import ./views/controls {
   GoalSliders, Limit, SpecialtyPicker, Target, UrgencyPicker, goal_of, no_limit,
 }
 import ./views/map { StateMap }
 import ./views/masthead { Masthead }
 import ./views/overview { Overview }
+import ./views/region_panel { RegionPanel }
 import ./views/stage { MapKey, MapSwitch }
 
 view Page(
@@ -20,19 +23,26 @@ view Page(
   edit limit: Limit = no_limit,
   edit scheme: Scheme = :traveled,
   edit overlay: Bool = false,
+  edit town: Text = "",
+  edit lens: Lens = :sends,
 ) at "/" {
   live shown_year = dataset.nearest_year(@year)
   live counts = dataset.counts_in(@shown_year)
   live goal = goal_of(@target, @limit)
   live study = Study(towns, @counts, Care { specialty: @specialty, urgency: @urgency })
   live merging = atlas.merge(@study, @goal)
-  live traveled = atlas.as_traveled(@merging.outcome, @study, @target)
-  live official = atlas.as_official(@study, @target)
-  live division = if @scheme == :official { @official } else { @traveled }
-  live other = if @scheme == :official { @traveled } else { @official }
+  live comparison = Comparison(@shown_year, @target, @study, @merging)
+  live selection = towns
+    .find_where(it => it.name == @town)
+    .map(number => Selection(number, @lens, @comparison.by(@scheme), @study))
+
+  fn select(chosen_scheme: Scheme, number: Size) {
+    (@scheme, @town) = (chosen_scheme, copy towns[number].name)
+    Window.scroll("details", 0, 0)
+  }
 
   <Masthead year={@shown_year} on.year={@year = value}/>
-  <main>
+  <main on.keydown.escape={@town = ""}>
     <div class="workbench">
       <section class="controls" aria-label="Choices">
         <SpecialtyPicker
@@ -47,21 +57,28 @@ view Page(
       <section class="stage" aria-label="Maps">
         <div class="toolbar"><MapSwitch scheme={edit @scheme} overlay={edit @overlay}/></div>
         <StateMap
-          division={@division}
-          overlay={if @overlay { @other } else { none }}
+          division={@comparison.by(@scheme)}
+          overlay={if @overlay { copy @comparison.by(@scheme.other()) } else { none }}
           study={@study}
+          selection={@selection}
+          on.select={select(@scheme, value)}
         />
-        <MapKey overlay={if @overlay { @scheme.other() } else { none }}/>
+        <MapKey lens={@selection?.lens} overlay={if @overlay { @scheme.other() } else { none }}/>
       </section>
-      <aside class="panel" aria-label="Details">
-        <Overview
-          traveled={@traveled}
-          official={@official}
-          study={@study}
-          year={@shown_year}
-          target={@target}
-        />
+      <aside id="details" class="panel" aria-label="Details" tabindex="-1">
+        if @selection is some(selection) {
+          <RegionPanel
+            comparison={@comparison}
+            selection={selection}
+            on.lens={@lens = value}
+            on.select={select(value.0, value.1)}
+            on.close={@town = ""}
+          />
+        } else {
+          <Overview comparison={@comparison} on.select={select(value.0, value.1)}/>
+        }
       </aside>
     </div>
   </main>
+  <Tooltips/>
 }

@@ -32,10 +32,35 @@ pub fn as_traveled(partition: Partition, study: Study, target: Percent) -> Divis
   Division { scheme: :traveled, colors: colors_of(regions), regions }
 }
 
-pub fn as_official(study: Study, target: Percent) -> Division {
+fn as_official(study: Study, target: Percent) -> Division {
   regions = describe(official.regions, towns, official_names, study, target)
   Division { scheme: :official, colors: colors_of(regions), regions }
 }
 
 // The number in the name of a town's color class.
 pub fn Division.paint(self, town: Size) -> Int { @colors[town] else -1 }
+
+// Both maps, for one kind of care in one year.
+pub data Comparison {
+  year: Int,
+  target: Percent,
+  study: Study,
+  traveled: Division,
+  official: Division,
+}
+
+pub fn Comparison.new(year: Int, target: Percent, study: Study, merging: Merging) -> Comparison {
+  Comparison {
+    year,
+    target,
+    study,
+    traveled: as_traveled(merging.outcome, study, target),
+    official: as_official(study, target),
+  }
+}
+
+pub fn Comparison.by(self, scheme: Scheme) -> read Division {
+  if scheme == :official { @official } else { @traveled }
+}
+
+pub fn Comparison.title(self) -> Text { "{@study.care.label()} · {@year}" }

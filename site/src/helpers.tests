@@ -43,3 +43,5 @@ pub fn attributes(tab: BrowserTab, selector: Str, name: Str) -> List<Text> {
     )
     .sorted()
 }
+
+pub fn click_town(tab: BrowserTab, town: Str) { tab.click(css(`.map [data-town="` + town + `"]`)) }

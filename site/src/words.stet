@@ -1,6 +1,9 @@
 // How figures are written.
+import unicode
 import ./made_up/state { towns }
 import ./rules/flows { Balance }
+import ./rules/regions { Region }
+import ./rules/town { Town }
 
 // This rounds down, so a region that misses its target never looks as if it has reached it.
 pub fn kept_share(balance: Balance) -> Text {
@@ -26,3 +29,28 @@ pub fn share(part: Int, whole: Int) -> Text {
 }
 
 expect [share(1, 8), share(0, 8), share(1, 900), share(899, 900)] == ["13%", "0%", "<1%", ">99%"]
+
+pub fn admissions(count: Int) -> Text {
+  "{count.with_commas()} {if count == 1 { "admission" } else { "admissions" }}"
+}
+
+// The beds that a year's bed days keep filled.
+pub fn beds(bed_days: Int) -> Text {
+  if bed_days < 365 {
+    "less than one bed"
+  } else {
+    "about {((bed_days + 182) / 365).with_noun("bed", "beds")}"
+  }
+}
+
+expect [beds(364), beds(547), beds(548)] == ["less than one bed", "about 1 bed", "about 2 beds"]
+
+pub fn about_town(town: Town, region: Region) -> Text {
+  hospital = if town.has_hospital() {
+    "Offers {town.offers.map(it => unicode.lower(it.label)).join(", ")}"
+  } else {
+    "No hospital"
+  }
+
+  "{town.name}, {town.population.with_commas()} residents, in the {region.name} region. {hospital}."
+}

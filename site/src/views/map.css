@@ -8,7 +8,7 @@
   stroke-linejoin: round;
 }
 
-.halo, .overlay, .boundaries, .coast, .short { fill: none; pointer-events: none }
+.halo, .selected, .overlay, .boundaries, .coast, .short { fill: none; pointer-events: none }
 .halo { stroke: light-dark(#dbe6e4, #182123); stroke-width: 18 }
 .coast { stroke: var(--ink); stroke-width: calc(1.1 * var(--px)); opacity: 0.7 }
 .boundaries { stroke: var(--ink); stroke-width: calc(1.3 * var(--px)); opacity: 0.7 }
@@ -17,8 +17,14 @@
   fill: var(--region);
   stroke: light-dark(#ffffff90, #00000038);
   stroke-width: calc(0.7 * var(--px));
+  cursor: pointer;
   transition: fill 0.35s;
+
+  &.faded { fill: color-mix(in oklab, var(--region) 35%, var(--sea)) }
+  &:hover { fill: color-mix(in oklab, var(--region) 85%, var(--ink)) }
 }
+
+.selected { stroke: var(--ink); stroke-width: calc(2.6 * var(--px)) }
 
 .short { fill: url(#hatch) }
 pattern line { stroke: var(--missed); stroke-width: 1.1; opacity: 0.5 }
@@ -27,8 +33,11 @@ pattern line { stroke: var(--missed); stroke-width: 1.1; opacity: 0.5 }
 .inside { fill: var(--ink); opacity: 0.34 }
 .crossing { fill: var(--crossing); opacity: 0.72 }
 
+.chosen { fill: var(--lens); opacity: 0.75 }
+
 .seat { fill: var(--ink); opacity: 0.55 }
-.hospital circle { fill: var(--sheet); stroke: var(--ink); stroke-width: calc(1.1 * var(--px)) }
+.ring { fill: none; stroke: var(--lens); stroke-width: calc(2.2 * var(--px)) }
+.disc { fill: var(--sheet); stroke: var(--ink); stroke-width: calc(1.1 * var(--px)) }
 .hospital path { stroke: var(--ink); stroke-linecap: butt }
 
 .labels text {

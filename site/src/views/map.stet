@@ -6,12 +6,20 @@ import ../drawing/arcs { arcs_of, largest_trip }
 import ../drawing/labels { labels_of }
 import ../drawing/shapes
 import ../made_up/state { towns }
+import ../rules/counts { flows_of }
 import ../rules/regions { treated_in_each }
 import ../rules/study { Study }
+import ../selection { Selection }
 import ../words
 
 // `overlay` is another division, whose boundaries are drawn over this one.
-pub view StateMap(division: Division, overlay: Division?, study: Study) {
+pub view StateMap(
+  division: Division,
+  overlay: Division?,
+  study: Study,
+  selection: Selection?,
+  on.select: Size,
+) {
   var zoom = Zoom()
 
   // How many of the map's kilometers a pixel covers, before any zoom.
@@ -42,12 +50,16 @@ pub view StateMap(division: Division, overlay: Division?, study: Study) {
           </pattern>
         </defs>
         <path class="halo" d={shapes.state_outline}/>
-        <Land division={division}/>
+        <Land division={division} selection={selection} on.select={on.select(value)}/>
         if overlay is some(other) {
           <path class="overlay" d={shapes.boundaries(other.regions.partition.region_of)}/>
         }
-        <Flows division={division} study={study} zoom={@zoom.scale}/>
-        <Hospitals study={study} zoom={@zoom.scale}/>
+        if selection is some(chosen) {
+          <SelectedFlows selection={chosen} zoom={@zoom.scale}/>
+        } else {
+          <Flows division={division} study={study} zoom={@zoom.scale}/>
+        }
+        <Hospitals study={study} passed={passed_hospitals(selection)} zoom={@zoom.scale}/>
         <Labels division={division} size={@pixel}/>
         <g class="scale" transform="translate(60 620)">
           <path d="M0 -4V0H100V-4"/>
@@ -58,11 +70,16 @@ pub view StateMap(division: Division, overlay: Division?, study: Study) {
   </div>
 }
 
-view Land(division: Division) {
+// The towns are only for the pointer. The keyboard reaches each region through the panel's lists.
+view Land(division: Division, selection: Selection?, on.select: Size) {
   <g>
     for number, town in towns key number {
       <path
         class="town color-{division.paint(number)}"
+        class.faded={selection is some(chosen) and not chosen.region.towns.has(number)}
+        role="presentation"
+        on.click={on.select(number)}
+        data-tip={words.about_town(town, division.regions.of(number))}
         d={shapes.town_shapes[number]}
         data-town={town.name}
         data-region={division.regions.of(number).name}
@@ -77,6 +94,12 @@ view Land(division: Division) {
     }
     <path class="boundaries" d={shapes.boundaries(division.regions.partition.region_of)}/>
     <path class="coast" d={shapes.state_outline}/>
+    if selection is some(chosen) {
+      <path
+        class="selected"
+        d={shapes.outline(division.regions.partition.region_of, chosen.region.id)}
+      />
+    }
   </g>
 }
 
@@ -100,9 +123,28 @@ view Flows(division: Division, study: Study, zoom: F64) {
   </g>
 }
 
+view SelectedFlows(selection: Selection, zoom: F64) {
+  live flows = flows_of(selection.trips)
+
+  <g class="flows {selection.lens.name}">
+    for arc in arcs_of(@flows, largest_trip(@flows)) key (arc.flow.home, arc.flow.hospital) {
+      <path
+        class="chosen"
+        d={arc.path(zoom)}
+        data-trip={words.trip(arc.flow.home, arc.flow.hospital)}
+      />
+    }
+  </g>
+}
+
+fn passed_hospitals(selection: Selection?) -> List<Size> {
+  if selection is not some(chosen) or chosen.lens != :bypasses { return [] }
+  chosen.detours.map(detour => detour.nearer)
+}
+
 // A hospital grows with the admissions that it takes. One that offers none of the chosen care
 // is drawn as a plain town.
-view Hospitals(study: Study, zoom: F64) {
+view Hospitals(study: Study, passed: List<Size>, zoom: F64) {
   live treated = treated_in_each(towns.size, study)
   live most = F64(max(@treated.max() else 1, 1))
 
@@ -112,7 +154,10 @@ view Hospitals(study: Study, zoom: F64) {
         radius = (3.2 + 8.0 * (F64(@treated[number]) / @most).sqrt()) / zoom.sqrt()
         arm = radius * 0.55
         <g class="hospital" transform="translate({town.x} {town.y})" data-hospital={town.name}>
-          <circle r={radius}/>
+          if passed.has(number) {
+            <circle class="ring bypasses" r={radius + 3.0 / zoom.sqrt()}/>
+          }
+          <circle class="disc" r={radius}/>
           <path d="M{-arm} 0H{arm}M0 {-arm}V{arm}" stroke-width={radius * 0.36}/>
         </g>
       } else {

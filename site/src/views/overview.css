@@ -1,5 +1,7 @@
 h2 em { color: var(--crossing); font-style: normal }
 
+.hint { margin: -0.5rem 0 0; color: var(--muted-foreground); font-size: 0.8rem }
+
 ul { margin: 0; padding: 0; list-style: none }
 li { margin: 0 }
 
@@ -11,6 +13,7 @@ li { margin: 0 }
   width: 100%;
   padding: 0.15rem 0;
 
+  &:hover .name { text-decoration: underline }
   &.missed .share { color: var(--missed); font-weight: 650 }
 }
 

@@ -1,42 +1,41 @@
 // The whole state: how the official regions compare with the traveled ones.
-import ../atlas { Division }
+import ../atlas { Comparison, Division, Scheme }
 import ../rules/flows { Percent }
 import ../rules/regions { Region }
-import ../rules/study { Study }
 import ../words
 
-pub view Overview(
-  traveled: Division,
-  official: Division,
-  study: Study,
-  year: Int,
-  target: Percent,
-) {
-  live total = study.admissions()
+pub view Overview(comparison: Comparison, on.select: (Scheme, Size)) {
+  live total = comparison.study.admissions()
 
   <header>
-    <p class="eyebrow">"{study.care.label()} · {year}"</p>
+    <p class="eyebrow">{comparison.title()}</p>
     if @total == 0 {
       <h2>"There are no admissions of this kind."</h2>
       <p>"Choose another specialty, urgency or year."</p>
     } else {
       <h2>
-        <em>{words.share(official.regions.total().sent, @total)}</em>
+        <em>{words.share(comparison.official.regions.total().sent, @total)}</em>
         " of admissions cross an official boundary."
       </h2>
       <p>
-        "With the regions as traveled, {words.share(traveled.regions.total().sent, @total)} do. "
-        "There were {@total.with_commas()} in all, and {words.share(study.bypassing(), @total)} passed a nearer hospital."
+        "With the regions as traveled, {words.share(comparison.traveled.regions.total().sent, @total)} do. "
+        "There were {@total.with_commas()} in all, and {words.share(comparison.study.bypassing(), @total)} passed a nearer hospital."
       </p>
     }
   </header>
   if @total > 0 {
-    <RegionList division={traveled} target={target}/>
-    <RegionList division={official} target={target}/>
+    <p class="hint">"Select a region to see what it imports, sends away and bypasses."</p>
+    for scheme in Scheme.all {
+      <RegionList
+        division={comparison.by(scheme)}
+        target={comparison.target}
+        on.select={on.select((scheme, value))}
+      />
+    }
   }
 }
 
-view RegionList(division: Division, target: Percent) {
+view RegionList(division: Division, target: Percent, on.select: Size) {
   live regions = division.regions
   live meeting = @regions.all.size - @regions.short_count()
 
@@ -48,13 +47,17 @@ view RegionList(division: Division, target: Percent) {
     <ul>
       for region in @regions.all {
         <li>
-          <div class="region color-{division.paint(region.hub)}" class.missed={region.is_short}>
+          <button
+            on.click={on.select(region.hub)}
+            class="plain region color-{division.paint(region.hub)}"
+            class.missed={region.is_short}
+          >
             <span class="name">{region.name}</span>
             <Meter region={region} target={target}/>
             <span class="share">
               if region.is_short { "▼ " } {words.kept_share(region.balance)}
             </span>
-          </div>
+          </button>
         </li>
       }
     </ul>

@@ -15,7 +15,7 @@
   & i { flex: none; font-style: normal }
 }
 
-.streak { width: 1.4rem; height: 0.45rem; clip-path: polygon(0 50%, 100% 0, 100% 100%) }
+.streak { background: var(--lens); width: 1.4rem; height: 0.45rem; clip-path: polygon(0 50%, 100% 0, 100% 100%) }
 .inside { background: var(--ink); opacity: 0.55 }
 .crossing { background: var(--crossing) }
 
@@ -36,4 +36,5 @@
   background: repeating-linear-gradient(135deg, var(--missed) 0 1px, transparent 1px 4px);
 }
 
+.ring { width: 0.9rem; height: 0.9rem; border: 2px solid var(--lens); border-radius: 50% }
 .dashed { width: 1.4rem; border-top: 2px dashed var(--overlay) }
