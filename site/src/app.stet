@@ -13,6 +13,7 @@ import ./views/map { StateMap }
 import ./views/masthead { Masthead }
 import ./views/overview { Overview }
 import ./views/region_panel { RegionPanel }
+import ./views/spotlight
 import ./views/stage { MapKey, MapSwitch }
 
 view Page(
@@ -35,6 +36,12 @@ view Page(
   live selection = towns
     .find_where(it => it.name == @town)
     .map(number => Selection(number, @lens, @comparison.by(@scheme), @study))
+
+  task clear_spotlight {
+    restart on @selection
+
+    spotlight.clear()
+  }
 
   fn select(chosen_scheme: Scheme, number: Size) {
     (@scheme, @town) = (chosen_scheme, copy towns[number].name)

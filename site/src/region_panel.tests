@@ -16,7 +16,7 @@ test "a region shows what it sends away" {
   expect tab.is_visible("Its residents fill about 4 beds in other regions on an average day.")
   expect tab.texts(css(".partners .bar")) == ["Porto Araçá 141"]
   expect tab.texts(css(".kinds .bar")) == ["Neurosurgery 100", "General medicine 30", "Oncology 11"]
-  expect tab.texts(css(".routes p"))
+  expect tab.texts(css(".routes .trip"))
     == ["Santa Iolanda → Porto Araçá 100", "Jacitinã → Porto Araçá 41"]
   expect attributes(tab, ".flows path", "data-trip")
     == ["Jacitinã → Porto Araçá", "Santa Iolanda → Porto Araçá"]
@@ -54,6 +54,20 @@ test "a trip bypasses only a hospital that offers its specialty" {
   expect tab.texts(css(".detour small")) == ["Oncology, 201 km. Their own town offers it."]
   tab.click("Emergency")
   expect tab.count(css(".detour")) + tab.count(css(".map .ring")) == 0
+}
+
+test "pointing at a trip names its towns on the map, until its list changes" {
+  tab = open_small_year("/?scheme=official&town=Jacitinã&lens=bypasses")
+  tab.hover(css(".detour:first-of-type"))
+  expect tab.texts(css(".spotlight text")) == ["Jacitinã", "Porto Araçá", "Campo do Umbu"]
+  expect tab.texts(css(".spotlight .passed")) == ["Campo do Umbu"]
+  tab.hover(css("h1"))
+  expect tab.count(css(".spotlight")) == 0
+  tab.focus(css(".detour:last-of-type button"))
+  expect tab.texts(css(".spotlight .passed")) == ["Santa Iolanda"]
+  tab.press("escape")
+  click_town(tab, "Ibinhama")
+  expect tab.count(css(".spotlight")) == 0
 }
 
 test "the selection follows its town as the regions are redrawn, until it's closed" {

@@ -4,6 +4,7 @@
 .map {
   width: 100%;
   height: 100%;
+  overflow: visible;
   stroke-linecap: round;
   stroke-linejoin: round;
 }
@@ -64,3 +65,5 @@ pattern line { stroke: var(--missed); stroke-width: 1.1; opacity: 0.5 }
   & path { fill: none; stroke: var(--muted-foreground); stroke-width: var(--px) }
   & text { fill: var(--muted-foreground); font-size: 11px; text-anchor: middle }
 }
+
+.map:has(:global(.spotlight)) .labels { display: none }

@@ -11,6 +11,7 @@ import ../rules/regions { treated_in_each }
 import ../rules/study { Study }
 import ../selection { Selection }
 import ../words
+import ./spotlight { Spotlight }
 
 // `overlay` is another division, whose boundaries are drawn over this one.
 pub view StateMap(
@@ -61,6 +62,9 @@ pub view StateMap(
         }
         <Hospitals study={study} passed={passed_hospitals(selection)} zoom={@zoom.scale}/>
         <Labels division={division} size={@pixel}/>
+        if selection is some(chosen) {
+          <g class="{chosen.lens.name}"><Spotlight pixel={@pixel}/></g>
+        }
         <g class="scale" transform="translate(60 620)">
           <path d="M0 -4V0H100V-4"/>
           <text transform="translate(50 -6) scale({@pixel})">"100 km"</text>

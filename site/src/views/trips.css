@@ -8,7 +8,5 @@ p { margin: 0 }
 .length { min-width: 1px; height: 0.6rem; border-radius: 2px; background: var(--lens); opacity: 0.8 }
 .figure { font-variant-numeric: tabular-nums; text-align: end }
 
-.line { display: flex; justify-content: space-between; gap: 0.75rem; padding: 0.06rem 0; font-variant-numeric: tabular-nums }
-
-.detour { padding: 0.35rem 0; border-top: 1px solid var(--border) }
+.detour { padding: 0.25rem 0; border-top: 1px solid var(--border) }
 .detour small { display: block; color: var(--muted-foreground); line-height: 1.3 }

@@ -5,6 +5,7 @@ import ../rules/care { Care }
 import ../rules/trade { Detour, totals_by }
 import ../selection { Selection }
 import ../words
+import ./spotlight { Trip, TripRow }
 
 const listed_trips = 5
 const listed_detours = 6
@@ -40,13 +41,13 @@ pub view Trade(selection: Selection, division: Division, care: Care, on.select: 
   <Partners selection={selection} division={division} on.select={on.select(value)}/>
   <Kinds selection={selection} care={care}/>
   <section class="routes">
-    <h3>"Largest trips"</h3>
+    <h3>"Largest trips" <small>"Point at one to see it on the map"</small></h3>
     routes = totals_by(selection.trips, trip => (trip.home, trip.hospital))
     for route in routes.first_items(listed_trips) key route.of {
-      <p class="line">
-        <span>{words.trip(route.of.0, route.of.1)}</span>
-        <span>{route.admissions.with_commas()}</span>
-      </p>
+      <TripRow
+        trip={Trip { home: route.of.0, hospital: route.of.1 }}
+        admissions={route.admissions}
+      />
     }
   </section>
 }
@@ -114,7 +115,7 @@ pub view Detours(selection: Selection) {
     "{words.share(selection.region.bypassing, selection.region.balance.residents())} of its residents' admissions passed a nearer hospital that offers their specialty."
   </p>
   <section>
-    <h3>"Largest trips"</h3>
+    <h3>"Largest trips" <small>"Point at one to see it on the map"</small></h3>
     for i, detour in selection.detours.first_items(listed_detours) key i {
       <DetourRow detour={detour}/>
     }
@@ -126,17 +127,18 @@ view DetourRow(detour: Detour) {
   live nearer = towns[detour.nearer]
 
   <div class="detour">
-    <p class="line">
-      <span>{words.trip(detour.home, detour.hospital)}</span>
-      <span>{detour.admissions.with_commas()}</span>
-    </p>
-    <small>
-      "{detour.specialty.label}, {@home.km_to(towns[detour.hospital])} km. "
-      if detour.nearer == detour.home {
-        "Their own town offers it."
-      } else {
-        "{@nearer.name} offers it at {@home.km_to(@nearer)} km."
-      }
-    </small>
+    <TripRow
+      trip={Trip { home: detour.home, hospital: detour.hospital, nearer: detour.nearer }}
+      admissions={detour.admissions}
+    >
+      <small>
+        "{detour.specialty.label}, {@home.km_to(towns[detour.hospital])} km. "
+        if detour.nearer == detour.home {
+          "Their own town offers it."
+        } else {
+          "{@nearer.name} offers it at {@home.km_to(@nearer)} km."
+        }
+      </small>
+    </TripRow>
   </div>
 }
