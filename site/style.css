@@ -60,17 +60,6 @@ body { background: var(--paper) }
   background: var(--sea);
 }
 
-.toolbar {
-  display: flex;
-  flex-wrap: wrap;
-  align-items: center;
-  justify-content: space-between;
-  gap: 0.5rem;
-  padding: 0.5rem;
-  border-bottom: 1px solid var(--border);
-  background: var(--sheet);
-}
-
 .panel {
   display: flex;
   flex-direction: column;

@@ -9,12 +9,11 @@ import ./selection { Lens, Selection }
 import ./views/controls {
   GoalSliders, Limit, SpecialtyPicker, Target, UrgencyPicker, goal_of, no_limit,
 }
-import ./views/map { StateMap }
 import ./views/masthead { Masthead }
 import ./views/overview { Overview }
 import ./views/region_panel { RegionPanel }
 import ./views/spotlight
-import ./views/stage { MapKey, MapSwitch }
+import ./views/stage { Stage }
 
 view Page(
   edit year: Int? = none,
@@ -61,17 +60,14 @@ view Page(
         <UrgencyPicker urgency={edit @urgency}/>
         <GoalSliders target={edit @target} limit={edit @limit}/>
       </section>
-      <section class="stage" aria-label="Maps">
-        <div class="toolbar"><MapSwitch scheme={edit @scheme} overlay={edit @overlay}/></div>
-        <StateMap
-          division={@comparison.by(@scheme)}
-          overlay={if @overlay { copy @comparison.by(@scheme.other()) } else { none }}
-          study={@study}
-          selection={@selection}
-          on.select={select(@scheme, value)}
-        />
-        <MapKey lens={@selection?.lens} overlay={if @overlay { @scheme.other() } else { none }}/>
-      </section>
+      <Stage
+        comparison={@comparison}
+        merging={@merging}
+        selection={@selection}
+        scheme={edit @scheme}
+        overlay={edit @overlay}
+        on.select={select(@scheme, value)}
+      />
       <aside id="details" class="panel" aria-label="Details" tabindex="-1">
         if @selection is some(selection) {
           <RegionPanel

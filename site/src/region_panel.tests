@@ -100,3 +100,17 @@ test "a region that the size limit holds back says so" {
 test "a town that doesn't exist selects nothing" {
   expect open_tab("/?town=Atlantis").count(css(".list-official")) == 1
 }
+
+test "a town is found without its accents, and pinned on the map" {
+  tab = open_small_year("/?scheme=official")
+  tab.type("Find a town", "jacitina ")
+  tab.press("enter")
+  expect tab.texts(css(".panel h2")) == ["Chapada"] and tab.texts(css(".pin")) == ["Jacitinã"]
+  expect tab.value("Find a town") == ""
+
+  // The first Escape only closes the list.
+  tab.type("Find a town", "zzz")
+  expect tab.is_visible("No matches")
+  tab.press("escape")
+  expect tab.texts(css(".panel h2")) == ["Chapada"]
+}

@@ -2,7 +2,8 @@
 import unicode
 import ./made_up/state { towns }
 import ./rules/flows { Balance }
-import ./rules/regions { Region }
+import ./rules/merging { Merge }
+import ./rules/regions { Region, Regions }
 import ./rules/town { Town }
 
 // This rounds down, so a region that misses its target never looks as if it has reached it.
@@ -53,4 +54,12 @@ pub fn about_town(town: Town, region: Region) -> Text {
   }
 
   "{town.name}, {town.population.with_commas()} residents, in the {region.name} region. {hospital}."
+}
+
+// Tells one merge. `before` has the regions as they stood just before it.
+pub fn merge(step: Merge, before: Regions) -> Text {
+  joins = "{before.of(step.joining).name} joins {before.of(step.joined).name}"
+  if step.residents == 0 { return "{joins}, having no admissions of its own." }
+  if step.sent == 0 { return "{joins}, though its patients go farther." }
+  "{joins}, which treats {share(step.sent, step.residents)} of its patients."
 }

@@ -66,4 +66,14 @@ pattern line { stroke: var(--missed); stroke-width: 1.1; opacity: 0.5 }
   & text { fill: var(--muted-foreground); font-size: 11px; text-anchor: middle }
 }
 
-.map:has(:global(.spotlight)) .labels { display: none }
+.map:has(:global(.spotlight)) :is(.labels, .pin) { display: none }
+
+.pin {
+  fill: var(--ink);
+  stroke: var(--sheet);
+  stroke-width: 2.5;
+  paint-order: stroke;
+  pointer-events: none;
+
+  & text { font-size: 11.5px; font-style: italic; text-anchor: middle }
+}

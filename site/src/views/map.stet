@@ -63,6 +63,11 @@ pub view StateMap(
         <Hospitals study={study} passed={passed_hospitals(selection)} zoom={@zoom.scale}/>
         <Labels division={division} size={@pixel}/>
         if selection is some(chosen) {
+          <Pin
+            town={chosen.town}
+            is_named={chosen.town != chosen.region.hub or division.scheme == :official}
+            pixel={@pixel}
+          />
           <g class="{chosen.lens.name}"><Spotlight pixel={@pixel}/></g>
         }
         <g class="scale" transform="translate(60 620)">
@@ -185,5 +190,13 @@ view Labels(division: Division, size: F64) {
         </tspan>
       </text>
     }
+  </g>
+}
+
+// Marks the town that the selection follows. A traveled region's hub is already named by its label.
+view Pin(town: Size, is_named: Bool, pixel: F64) {
+  <g class="pin" transform="translate({towns[town].x} {towns[town].y}) scale({pixel})">
+    <path d="M0 0C-2 -5 -6 -8 -6 -13A6 6 0 1 1 6 -13C6 -8 2 -5 0 0Z"/>
+    if is_named { <text y="-23">{towns[town].name}</text> }
   </g>
 }

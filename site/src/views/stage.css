@@ -1,3 +1,14 @@
+.toolbar {
+  display: flex;
+  flex-wrap: wrap;
+  align-items: center;
+  justify-content: space-between;
+  gap: 0.5rem;
+  padding: 0.5rem;
+  border-bottom: 1px solid var(--border);
+  background: var(--sheet);
+}
+
 .overlay-switch { margin-inline-end: auto; font-size: 0.875rem; font-weight: 400 }
 
 .key {
@@ -38,3 +49,17 @@
 
 .ring { width: 0.9rem; height: 0.9rem; border: 2px solid var(--lens); border-radius: 50% }
 .dashed { width: 1.4rem; border-top: 2px dashed var(--overlay) }
+
+/* This is as tall as the replay's bar, so that the map stays put when it's switched. */
+.fixed {
+  align-content: center;
+  min-height: 3.5rem;
+  margin: 0;
+  padding: 0.3rem 0.9rem;
+  border-top: 1px solid var(--border);
+  background: var(--sheet);
+  color: var(--muted-foreground);
+}
+
+.search { flex: 0 1 12rem }
+.search :global(input) { width: 100% }

@@ -1,9 +1,61 @@
-// What goes around the map: the switch between the two, and the key.
-import ../atlas { Scheme }
+// The map, with the controls above it and the key below.
+import ../atlas { Comparison, Scheme }
 import ../drawing/arcs { most_arcs }
-import ../selection { Lens }
+import ../rules/merging { Merging }
+import ../selection { Lens, Selection }
+import ./map { StateMap }
+import ./replay { ReplayBar, playback }
+import ./town_search { TownSearch }
 
-pub view MapSwitch(edit scheme: Scheme, edit overlay: Bool) {
+pub view Stage(
+  comparison: Comparison,
+  merging: Merging,
+  selection: Selection?,
+  edit scheme: Scheme,
+  edit overlay: Bool,
+  on.select: Size,
+) {
+  live replay = playback(merging, comparison)
+
+  // The panel tells of the finished regions, so nothing is selected on a map that's partway there.
+  live shown_selection = if @replay.division is none { selection } else { none }
+  live overlaid: Scheme? = if @overlay { @scheme.other() } else { none }
+
+  task end_replay {
+    restart on @scheme, selection
+
+    @replay.finish()
+  }
+
+  fn select(town: Size) {
+    @replay.finish()
+    on.select(town)
+  }
+
+  <section class="stage" aria-label="Map">
+    <div class="toolbar">
+      <MapSwitch scheme={edit @scheme} overlay={edit @overlay}/>
+      <div class="search"><TownSearch on.pick={select(value)}/></div>
+    </div>
+    <StateMap
+      division={@replay.division else comparison.by(@scheme)}
+      overlay={@overlaid.map(other => copy comparison.by(other))}
+      study={comparison.study}
+      selection={@shown_selection}
+      on.select={select(value)}
+    />
+    <MapKey lens={@shown_selection?.lens} overlay={@overlaid}/>
+    if @scheme == :traveled {
+      <ReplayBar replay={@replay}/>
+    } else {
+      <p class="fixed">
+        "The official regions are the same for every kind of care, and beds are allocated by them."
+      </p>
+    }
+  </section>
+}
+
+view MapSwitch(edit scheme: Scheme, edit overlay: Bool) {
   <div class="segmented" role="group" aria-label="Map">
     for choice in Scheme.all {
       <button aria-pressed={@scheme == choice} on.click={@scheme = choice}>{choice.label}</button>
@@ -15,7 +67,7 @@ pub view MapSwitch(edit scheme: Scheme, edit overlay: Bool) {
   </label>
 }
 
-pub view MapKey(lens: Lens?, overlay: Scheme?) {
+view MapKey(lens: Lens?, overlay: Scheme?) {
   <ul class="key" aria-label="Key">
     match lens {
       none => {

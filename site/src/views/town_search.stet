@@ -1,0 +1,29 @@
+// A field that finds a town by name.
+import text_search
+import widgets/combobox { Combobox }
+import ../made_up/state { towns }
+
+const by_name: List<Size> = List
+  .filled_by(towns.size, number => Size(number))
+  .sorted_by(number => text_search.fold(towns[number].name))
+
+pub view TownSearch(on.pick: Size) {
+  var typed = ""
+
+  live matches = by_name.filter(number => text_search.contains(towns[number].name, @typed.trim()))
+
+  <Combobox
+    aria-label="Find a town"
+    placeholder="Find a town"
+    text={@typed}
+    options={@matches}
+    mode={:auto_highlight}
+    on.input={@typed = value}
+    on.pick={
+      @typed = ""
+      on.pick(value)
+    }
+  >
+    view row(number) { {towns[number].name} }
+  </Combobox>
+}
