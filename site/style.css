@@ -16,6 +16,8 @@
 
 body { background: var(--paper) }
 
+svg { stroke-linecap: round; stroke-linejoin: round }
+
 /* The color of each kind of trip. */
 .imports { --lens: light-dark(#1558b0, #86b9ff) }
 .sends { --lens: var(--crossing) }
