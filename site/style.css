@@ -90,3 +90,16 @@ svg { stroke-linecap: round; stroke-linejoin: round }
 }
 
 .eyebrow { color: var(--muted-foreground); font-size: 0.72rem; font-weight: 600; letter-spacing: 0.06em; text-transform: uppercase }
+
+/* The parts of the page below the map. */
+.sheet {
+  margin: 0 1.25rem 1rem;
+  padding: 1.25rem 1.5rem;
+  border: 1px solid var(--border);
+  border-radius: 12px;
+  background: var(--sheet);
+
+  & > header { margin-bottom: 1rem }
+  & > header p { margin: 0 }
+  & h2 { margin: 0.15rem 0 0.3rem; font: 600 1.5rem / 1.15 var(--font-heading) }
+}

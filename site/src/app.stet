@@ -12,6 +12,7 @@ import ./views/controls {
 import ./views/masthead { Masthead }
 import ./views/overview { Overview }
 import ./views/region_panel { RegionPanel }
+import ./views/side_by_side { SideBySide }
 import ./views/spotlight
 import ./views/stage { Stage }
 
@@ -45,6 +46,12 @@ view Page(
   fn select(chosen_scheme: Scheme, number: Size) {
     (@scheme, @town) = (chosen_scheme, copy towns[number].name)
     Window.scroll("details", 0, 0)
+  }
+
+  // This is for a region that's chosen farther down the page, out of sight of its details.
+  fn reveal_region(chosen_scheme: Scheme, number: Size) {
+    select(chosen_scheme, number)
+    Window.scroll_into_view("details")
   }
 
   <Masthead year={@shown_year} on.year={@year = value}/>
@@ -82,6 +89,7 @@ view Page(
         }
       </aside>
     </div>
+    <SideBySide comparison={@comparison} on.select={reveal_region(value.0, value.1)}/>
   </main>
   <Tooltips/>
 }

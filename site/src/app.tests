@@ -15,9 +15,9 @@ test "a specialty redraws the regions, and the address keeps the choice" {
 
 test "regions are marked only when the size limit keeps them from the target" {
   tab = open_tab("/")
-  expect tab.count(css(".traveled .short")) == 0
+  expect tab.count(css(".map .short")) == 0
   tab.type("Size limit", "10")
-  expect tab.count(css(".traveled .short")) > 0
+  expect tab.count(css(".map .short")) > 0
 }
 
 test "an address with impossible choices shows the usual ones" {

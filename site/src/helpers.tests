@@ -3,7 +3,7 @@ import test_tabs { BrowserTab, css, open_tab }
 pub const header = "year,home,hospital,specialty,urgency,admissions\n"
 
 pub fn region_of(tab: BrowserTab, town: Str) -> Text? {
-  tab.attribute(css(`.traveled [data-town="` + town + `"]`), "data-region")
+  tab.attribute(css(`.map.traveled [data-town="` + town + `"]`), "data-region")
 }
 
 pub fn open_file(tab: BrowserTab, name: Str, bytes: [u8]) {

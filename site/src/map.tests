@@ -10,7 +10,7 @@ test "towns join the hospital that they use, and trips between regions stand out
   expect region_of(tab, "Ibinhama") == "Porto Araçá"
 
   // Porto Araçá keeps 1,150 of 1,200, and Santa Iolanda 859 of 1,000.
-  expect tab.texts(css(".labels text")).sorted() == ["Porto Araçá95%", "Santa Iolanda85%"]
+  expect tab.texts(css(".map .labels text")).sorted() == ["Porto Araçá95%", "Santa Iolanda85%"]
   expect attributes(tab, "path.inside", "data-trip")
     == ["Ibinhama → Porto Araçá", "Jacitinã → Campo do Umbu", "Jacitinã → Santa Iolanda"]
   expect attributes(tab, "path.crossing", "data-trip")

@@ -1,6 +1,7 @@
-import test_tabs { css }
+import test_tabs { css, wait }
 import ./app
 import ./helpers { attributes, open_small_year }
+import ./made_up/official { OfficialRegion, assigned }
 
 with test_tabs
 
@@ -32,9 +33,9 @@ test "the official map marks the regions that miss the target, as the target mov
 
   // Agreste keeps 600 of 700, which is 85.7%.
   tab.type("Target", "85")
-  expect tab.count(css(`.short[data-region="Agreste"]`)) == 0
+  expect tab.count(css(`.map .short[data-region="Agreste"]`)) == 0
   tab.type("Target", "86")
-  expect tab.count(css(`.short[data-region="Agreste"]`)) == 1
+  expect tab.count(css(`.map .short[data-region="Agreste"]`)) == 1
 }
 
 test "each map can have the other's boundaries over it" {
@@ -47,6 +48,23 @@ test "each map can have the other's boundaries over it" {
   expect tab.attribute(css(".map .overlay"), "d") == traveled
   tab.click("Overlay traveled lines")
   expect tab.count(css(".overlay")) == 0
+}
+
+test "the maps side by side follow each official region's towns into the traveled ones" {
+  // Only Porto Araçá treats anyone for this, so the whole state is its region.
+  tab = open_small_year("/?specialty=neurosurgery&target=100")
+  sizes = OfficialRegion.all.map(region => (region.label, assigned.count(it => it == region)))
+  expect attributes(tab, ".ribbon", "data-tip")
+    == sizes.map(((name, size)) => "{size} towns of {name} in Porto Araçá").sorted()
+  expect tab.has_text(css(".strays"), "For {125 - sizes[0].1} of the 125 towns")
+  expect tab.texts(css(".small-official figcaption"))
+    == ["Official: 10 regions, 10 below the target"]
+  expect tab.texts(css(".small-traveled figcaption"))
+    == ["As traveled: 1 region, 0 below the target"]
+  tab.click(css(`.small-official [data-town="Umburana"]`))
+  expect tab.texts(css(".panel h2")) == ["Chapada"]
+  wait(1s)
+  expect tab.bounding_box(css(".panel h2")).y > 0.0
 }
 
 test "care that nobody was admitted for says so" {

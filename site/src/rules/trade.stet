@@ -72,3 +72,10 @@ pub fn overlaps(region: Region, others: Regions) -> List<Overlap> {
     .filter(overlap => not overlap.towns.is_empty())
     .sorted_by(overlap => -overlap.towns.size)
 }
+
+// Counts the towns whose traveled region has its main hospital outside their official region.
+pub fn towns_led_from_outside(traveled: Regions, official: Regions) -> Int {
+  traveled.all
+    .filter(region => region.treats_anyone())
+    .sum(region => region.towns.count(town => not official.are_together(town, region.hub)))
+}

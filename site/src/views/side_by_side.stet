@@ -1,0 +1,95 @@
+// The two maps next to each other, with ribbons that follow the towns from one to the other.
+import ../atlas { Comparison, Division, Scheme }
+import ../drawing/ribbons { Block, chart_height, chart_of }
+import ../made_up/state { towns }
+import ../rules/trade { towns_led_from_outside }
+import ./land { Labels, Land }
+
+const ribbons_start = 112.0
+const ribbons_end = 288.0
+
+pub view SideBySide(comparison: Comparison, on.select: (Scheme, Size)) {
+  live strays = towns_led_from_outside(comparison.traveled.regions, comparison.official.regions)
+
+  <section class="sheet side-by-side">
+    <header>
+      <p class="eyebrow">{comparison.title()}</p>
+      <h2>"From the official map to the traveled one"</h2>
+      <p class="strays">
+        "For {@strays} of the {towns.size} towns, the main hospital of their traveled region is outside their official region."
+      </p>
+    </header>
+    <div class="figures">
+      <SmallMap division={comparison.official} on.select={on.select((:official, value))}/>
+      <Ribbons comparison={comparison}/>
+      <SmallMap division={comparison.traveled} on.select={on.select((:traveled, value))}/>
+    </div>
+  </section>
+}
+
+view SmallMap(division: Division, on.select: Size) {
+  live regions = division.regions
+
+  <figure class="small-{division.scheme.name}">
+    <svg viewBox="10 5 730 660" role="img" aria-label="Small map, {division.scheme.label}">
+      <Land division={division} selection={none} on.select={on.select(value)}/>
+      <Labels division={division} size={1.65}/>
+    </svg>
+    <figcaption>
+      <strong>"{division.scheme.label}: "</strong>
+      "{@regions.all.size.with_noun("region", "regions")}, {@regions.short_count()} below the target"
+    </figcaption>
+  </figure>
+}
+
+view Ribbons(comparison: Comparison) {
+  live chart = chart_of(comparison.official.regions, comparison.traveled.regions)
+
+  <figure>
+    <svg
+      class="ribbons"
+      viewBox="0 0 420 {chart_height}"
+      role="img"
+      aria-label="The towns that each pair of regions shares"
+    >
+      for ribbon in @chart.ribbons key (ribbon.from.id, ribbon.to.id) {
+        <path
+          class="ribbon color-{comparison.traveled.paint(ribbon.to.hub)}"
+          d={ribbon.path(ribbons_start, ribbons_end)}
+          data-tip="{ribbon.towns.with_noun("town", "towns")} of {ribbon.from.name} in {ribbon.to.name}"
+        />
+      }
+      for block in @chart.left key block.region.id {
+        <Post block={block} division={comparison.official}/>
+      }
+      for block in @chart.right key block.region.id {
+        <Post block={block} division={comparison.traveled}/>
+      }
+    </svg>
+    <figcaption>"Each ribbon is as thick as the towns that it carries."</figcaption>
+  </figure>
+}
+
+// The end of one region's ribbons, with its name if there's room.
+view Post(block: Block, division: Division) {
+  live is_left = division.scheme == :official
+
+  <g class="post color-{division.paint(block.region.hub)}" class.missed={block.region.is_short}>
+    <rect
+      x={if @is_left { ribbons_start - 8.0 } else { ribbons_end }}
+      y={block.top}
+      width="8"
+      height={block.height}
+    />
+    if block.height >= 8.0 {
+      <text
+        x={if @is_left { ribbons_start - 13.0 } else { ribbons_end + 13.0 }}
+        y={block.top + block.height / 2.0}
+        text-anchor={if @is_left { "end" } else { "start" }}
+      >
+        if block.region.is_short { "▼ " }
+        {block.region.name}
+      </text>
+    }
+  </g>
+}
