@@ -15,6 +15,7 @@ import ./views/region_panel { RegionPanel }
 import ./views/side_by_side { SideBySide }
 import ./views/spotlight
 import ./views/stage { Stage }
+import ./views/tables { Sheet, Tables }
 
 view Page(
   edit year: Int? = none,
@@ -26,6 +27,7 @@ view Page(
   edit overlay: Bool = false,
   edit town: Text = "",
   edit lens: Lens = :sends,
+  edit sheet: Sheet = :official,
 ) at "/" {
   live shown_year = dataset.nearest_year(@year)
   live counts = dataset.counts_in(@shown_year)
@@ -52,6 +54,12 @@ view Page(
   fn reveal_region(chosen_scheme: Scheme, number: Size) {
     select(chosen_scheme, number)
     Window.scroll_into_view("details")
+  }
+
+  fn list_bypasses() {
+    @sheet = :bypasses
+    Window.focus("tables")
+    Window.scroll_to("tables")
   }
 
   <Masthead year={@shown_year} on.year={@year = value}/>
@@ -82,6 +90,7 @@ view Page(
             selection={selection}
             on.lens={@lens = value}
             on.select={select(value.0, value.1)}
+            on.list_bypasses={list_bypasses()}
             on.close={@town = ""}
           />
         } else {
@@ -90,6 +99,12 @@ view Page(
       </aside>
     </div>
     <SideBySide comparison={@comparison} on.select={reveal_region(value.0, value.1)}/>
+    <Tables
+      comparison={@comparison}
+      selection={@selection}
+      sheet={edit @sheet}
+      on.select={reveal_region(value.0, value.1)}
+    />
   </main>
   <Tooltips/>
 }

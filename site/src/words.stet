@@ -6,9 +6,8 @@ import ./rules/merging { Merge }
 import ./rules/regions { Region, Regions }
 import ./rules/town { Town }
 
-// This rounds down, so a region that misses its target never looks as if it has reached it.
 pub fn kept_share(balance: Balance) -> Text {
-  if balance.residents() == 0 { "–" } else { "{100 * balance.kept / balance.residents()}%" }
+  if balance.kept_percent() is some(percent) { "{percent}%" } else { "–" }
 }
 
 expect kept_share(Balance { kept: 6996, sent: 3004 }) == "69%"

@@ -12,6 +12,15 @@ pub type Percent = Int where 0 <= it <= 100
 
 pub fn Balance.residents(self) -> Int { @kept + @sent }
 
+// This rounds down, so a region that misses its target never looks as if it has reached it.
+pub fn Balance.kept_percent(self) -> Int? {
+  claim every target: Percent {
+    @meets(target) == (result is some(percent) and percent >= target)
+  }
+
+  if @residents() == 0 { none } else { 100 * @kept / @residents() }
+}
+
 // The comparison is exact, so 69.96% misses a target of 70%. A region with no admissions has no
 // share to compare, and doesn't meet any target.
 pub fn Balance.meets(self, target: Percent) -> Bool {

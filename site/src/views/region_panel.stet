@@ -16,6 +16,7 @@ pub view RegionPanel(
   selection: Selection,
   on.lens: Lens,
   on.select: (Scheme, Size),
+  on.list_bypasses,
   on.close,
 ) {
   live region = selection.region
@@ -58,7 +59,7 @@ pub view RegionPanel(
   </tabs.Tabs>
   <tabs.Panel id="lens" class="lens-panel">
     if selection.lens == :bypasses {
-      <Detours selection={selection}/>
+      <Detours selection={selection} on.list_all={on.list_bypasses()}/>
     } else {
       <Trade
         selection={selection}

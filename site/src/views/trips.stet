@@ -103,7 +103,7 @@ view Bar(label: Str, admissions: Int, largest: Int) {
 }
 
 // The residents' trips that passed a nearer hospital.
-pub view Detours(selection: Selection) {
+pub view Detours(selection: Selection, on.list_all) {
   if selection.detours.is_empty() {
     <p class="summary">
       "None of its residents passes a nearer hospital that offers their specialty."
@@ -117,12 +117,13 @@ pub view Detours(selection: Selection) {
   <section>
     <h3>"Largest trips" <small>"Point at one to see it on the map"</small></h3>
     for i, detour in selection.detours.first_items(listed_detours) key i {
-      <DetourRow detour={detour}/>
+      <DetourItem detour={detour}/>
     }
+    <button class="link" on.click={on.list_all()}>"See all in a table"</button>
   </section>
 }
 
-view DetourRow(detour: Detour) {
+view DetourItem(detour: Detour) {
   live home = towns[detour.home]
   live nearer = towns[detour.nearer]
 

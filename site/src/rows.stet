@@ -1,0 +1,97 @@
+// The rows of the page's tables, which can also be downloaded.
+import csv
+import fields { Fields }
+import ./atlas { Comparison, Scheme }
+import ./made_up/state { towns }
+import ./rules/flows { Balance }
+import ./rules/trade { Detour }
+
+// `net_beds` is the beds that other regions' residents fill here, less those that its own fill
+// elsewhere. `treats` is a percentage, rounded down.
+pub data RegionRow {
+  region: Text,
+  hub: Size,
+  towns: Size,
+  residents: Int,
+  admissions: Int,
+  treats: Int?,
+  target: Text,
+  sends: Int,
+  imports: Int,
+  net_beds: Int,
+  bypasses: Int,
+}
+
+pub RegionRow is Fields
+
+pub fn region_rows(comparison: Comparison, scheme: Scheme) -> List<RegionRow> {
+  comparison.by(scheme).regions.all.map(region => RegionRow {
+    region: region.name,
+    hub: region.hub,
+    towns: region.towns.size,
+    residents: region.population,
+    admissions: region.balance.residents(),
+    treats: region.balance.kept_percent(),
+    target: if region.is_short { "Missed" } else { "Met" },
+    sends: region.balance.sent,
+    imports: region.balance.received,
+    net_beds: net_beds(region.bed_days),
+    bypasses: region.bypassing,
+  })
+}
+
+fn net_beds(bed_days: Balance) -> Int {
+  (Int(bed_days.received) - bed_days.sent + 182).floor_div(365)
+}
+
+expect net_beds(Balance { sent: 183 }) == -1 and net_beds(Balance { sent: 182 }) == 0
+expect net_beds(Balance { kept: 900, sent: 10, received: 193 }) == 1
+
+pub data TownRow { town: Text, residents: Int, official: Text, traveled: Text }
+pub TownRow is Fields
+
+pub fn town_rows(comparison: Comparison) -> List<TownRow> {
+  List.filled_by(towns.size, number => TownRow {
+    town: towns[number].name,
+    residents: towns[number].population,
+    official: comparison.official.regions.of(number).name,
+    traveled: comparison.traveled.regions.of(number).name,
+  })
+}
+
+pub fn towns_as_csv(comparison: Comparison) -> Text {
+  var writer = csv.Writer.for_people(',')
+  writer.write_row(["town", "residents", "official region", "traveled region"])
+  for row in town_rows(comparison).sorted_by(it => it.town) {
+    writer.write_row([row.town, "{row.residents}", row.official, row.traveled])
+  }
+
+  "\u{feff}{writer.take_text()}"
+}
+
+pub data DetourRow {
+  home: Text,
+  hospital: Text,
+  specialty: Text,
+  km: Int,
+  nearer: Text,
+  nearer_km: Int,
+  extra_km: Int,
+  admissions: Int,
+}
+
+pub DetourRow is Fields
+
+pub fn detour_row(detour: Detour) -> DetourRow {
+  (home, hospital, nearer) = (towns[detour.home], towns[detour.hospital], towns[detour.nearer])
+  DetourRow {
+    home: home.name,
+    hospital: hospital.name,
+    specialty: detour.specialty.label,
+    km: home.km_to(hospital),
+    nearer: nearer.name,
+    nearer_km: home.km_to(nearer),
+    extra_km: home.km_to(hospital) - home.km_to(nearer),
+    admissions: detour.admissions,
+  }
+}

@@ -1,0 +1,67 @@
+import test_tabs { BrowserTab, css, wait }
+import ./app
+import ./helpers { open_small_year }
+import ./made_up/official { assigned }
+import ./made_up/state { towns }
+
+with test_tabs
+
+fn cells(tab: BrowserTab, row: Int) -> List<Text> {
+  tab.texts(css(".tables tbody tr:nth-of-type({row}) > *"))
+}
+
+test "the table of regions has each one's figures" {
+  tab = open_small_year()
+  members = List.filled_by(towns.size, it => it).filter(town => assigned[town] == :metropolitan)
+  residents = members.sum(town => towns[town].population).with_commas()
+
+  // Metropolitana imports 1,316 bed days and sends away 300.
+  expect cells(tab, 1) == [
+    "Metropolitana",
+    "{members.size}",
+    residents,
+    "1,200",
+    "95%",
+    "Met",
+    "50",
+    "141",
+    "+3",
+    "50",
+  ]
+
+  // Chapada sends away 219 and 11 stays of 6 days, and 30 of 5.
+  tab.click(css(".tables th button", text: "Net beds"))
+  expect cells(tab, 1)[3..] == ["300", "13%", "Missed", "260", "0", "-4", "41"]
+  tab.click(css(".tables td button", text: "Chapada"))
+  expect tab.texts(css(".panel h2")) == ["Chapada"]
+  tab.click("Traveled regions")
+  expect tab.texts(css(".tables tbody tr > :nth-child(7)")).sorted() == ["141", "50"]
+}
+
+test "every town is listed and downloaded once, with both its regions" {
+  tab = open_small_year("/?sheet=towns")
+  tab.type(css(".tables input[type=search]"), "Jacitinã")
+  wait(1s)
+  expect cells(tab, 1)[2..] == ["Chapada", "Santa Iolanda"]
+  tab.click("Download all towns")
+  file = tab.downloads()[0]
+  lines = file.text().lines()
+  expect file.name == "regions-2026-all-any-70.csv" and lines.size == 126
+  expect lines.count(
+    line => line.starts_with("Jacitinã,") and line.ends_with(",Chapada,Santa Iolanda")
+  ) == 1
+}
+
+test "the table of bypasses has the state's, or else the selected region's" {
+  tab = open_small_year("/?sheet=bypasses&lens=bypasses")
+  expect tab.texts(css(".tables tbody tr > :last-child")) == ["50", "30", "11"]
+  tab.click("Towns")
+  tab.type("Find a town", "Jacitinã")
+  tab.press("enter")
+  tab.click("See all in a table")
+  wait(1s)
+  expect tab.texts(css(".tables tbody tr > :last-child")) == ["30", "11"]
+  expect cells(tab, 1)
+    == ["Jacitinã", "Porto Araçá", "General medicine", "231", "Campo do Umbu", "47", "184", "30"]
+  expect tab.is_focused(css("#tables"))
+}

@@ -1,0 +1,2 @@
+.tables:focus { outline: none }
+.note { margin: 0 0 0.75rem; color: var(--muted-foreground) }

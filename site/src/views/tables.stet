@@ -1,0 +1,156 @@
+// All the figures, in tables to sort and search.
+import icons { Icon }
+import extra/data_table { DataTable, column }
+import widgets/tabs
+import ../atlas { Comparison, Scheme }
+import ../made_up/state { towns }
+import ../rows { detour_row, region_rows, town_rows, towns_as_csv }
+import ../rules/trade { detours_from }
+import ../selection { Selection }
+
+pub table Sheet | label: Str {
+  official      | "Official regions"
+  traveled      | "Traveled regions"
+  towns         | "Towns"
+  bypasses      | "Bypassing trips"
+}
+
+pub view Tables(
+  comparison: Comparison,
+  selection: Selection?,
+  edit sheet: Sheet,
+  on.select: (Scheme, Size),
+) {
+  <section id="tables" class="sheet tables" tabindex="-1">
+    <header>
+      <p class="eyebrow">{comparison.title()}</p>
+      <h2>"The figures"</h2>
+    </header>
+    <tabs.Tabs
+      id="sheets"
+      aria-label="Tables"
+      items={Sheet.all}
+      selected={@sheet}
+      on.select={@sheet = value}
+    >
+      view label(tab) { {tab.label} }
+    </tabs.Tabs>
+    <tabs.Panel id="sheets">
+      match @sheet {
+        :official => <RegionTable
+          comparison={comparison}
+          scheme={:official}
+          on.select={on.select((:official, value))}
+        />
+        :traveled => <RegionTable
+          comparison={comparison}
+          scheme={:traveled}
+          on.select={on.select((:traveled, value))}
+        />
+        :towns => <TownTable comparison={comparison}/>
+        :bypasses => <DetourTable comparison={comparison} selection={selection}/>
+      }
+    </tabs.Panel>
+  </section>
+}
+
+view RegionTable(comparison: Comparison, scheme: Scheme, on.select: Size) {
+  live columns = [
+    column("region", "Region"),
+    column("towns", "Towns"),
+    column("residents", "Residents"),
+    column("admissions", "Admissions"),
+    column("treats", "Treats its own"),
+    column("target", "Target"),
+    column("sends", "Sends away"),
+    column("imports", "Imports"),
+    column("net_beds", "Net beds"),
+    column("bypasses", "Bypasses"),
+  ]
+  live table = data_table.table(
+    region_rows(comparison, scheme),
+    row => "{row.hub}",
+    @columns,
+    default_sort: "-residents",
+  )
+
+  <p class="note">
+    "Net beds are those that other regions' residents fill here on an average day, less those that its own fill elsewhere."
+  </p>
+  <data_table.Table table={@table} label="Regions">
+    view cell(row, field) {
+      match field {
+        "region" => <button class="link" on.click={on.select(row.hub)}>{row.region}</button>
+        "treats" => if row.treats is some(percent) { "{percent}%" } else { "–" }
+        "target" => <span class="badge" class.danger={row.target == "Missed"}>{row.target}</span>
+        "net_beds" => "{if row.net_beds > 0 { "+" } else { "" }}{row.net_beds.with_commas()}"
+        else => "{grouped(@table.cell_text(row, field))}"
+      }
+    }
+  </data_table.Table>
+  if @table.page_count > 1 { <data_table.Footer table={@table}/> }
+}
+
+view TownTable(comparison: Comparison) {
+  live columns = [
+    column("town", "Town"),
+    column("residents", "Residents"),
+    column("official", "Official region", filter: true),
+    column("traveled", "Traveled region", filter: true),
+  ]
+  live table =
+    data_table.table(town_rows(comparison), row => row.town, @columns, default_sort: "town")
+
+  fn download() {
+    care = comparison.study.care
+    name = "regions-{comparison.year}-{care.specialty?.name else "all"}-{care.urgency?.name else "any"}-{comparison.target}.csv"
+    Files.download(Files.from_bytes(name, "text/csv", towns_as_csv(comparison)))
+  }
+
+  <DataTable table={@table} label="Towns">
+    view cell(row, field) { {grouped(@table.cell_text(row, field))} }
+    view buttons() {
+      <button on.click={download()}><Icon name={icons.download}/>"Download all towns"</button>
+    }
+  </DataTable>
+}
+
+view DetourTable(comparison: Comparison, selection: Selection?) {
+  live columns = [
+    column("home", "From"),
+    column("hospital", "Treated in"),
+    column("specialty", "Specialty"),
+    column("km", "Trip, km"),
+    column("nearer", "Nearest that offers it"),
+    column("nearer_km", "Nearest, km"),
+    column("extra_km", "Extra km"),
+    column("admissions", "Admissions"),
+  ]
+  live homes = if selection is some(chosen) {
+    chosen.region.towns
+  } else {
+    List.filled_by(towns.size, it => Size(it))
+  }
+
+  live detours = detours_from(@homes, comparison.study.bypasses).map(detour_row)
+  live table = data_table.table(
+    @detours,
+    row => "{row.home}/{row.hospital}/{row.specialty}",
+    @columns,
+    default_sort: "-admissions",
+  )
+
+  <p class="note">
+    if selection is some(chosen) {
+      "Trips by residents of the {chosen.region.name} region."
+    } else {
+      "Trips in the whole state. Select a region to see only its residents'."
+    }
+  </p>
+  <DataTable table={@table} label="Bypassing trips" empty="No trip passes a nearer hospital.">
+    view cell(row, field) { {grouped(@table.cell_text(row, field))} }
+  </DataTable>
+}
+
+// Puts commas in a cell that's a number.
+fn grouped(cell: Str) -> Text { cell.to_int().map(number => number.with_commas()) else cell }
