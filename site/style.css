@@ -14,7 +14,7 @@
   --missed: light-dark(#b3261e, #ff8a7d);
 }
 
-body { background: var(--paper) }
+html, body { background: var(--paper) }
 
 svg { stroke-linecap: round; stroke-linejoin: round }
 
@@ -51,6 +51,10 @@ svg { stroke-linecap: round; stroke-linejoin: round }
   flex-direction: column;
   gap: 0.9rem;
   overflow-y: auto;
+
+  /* The box scrolls, so this leaves room for the rings around its controls. */
+  margin: 0 -4px;
+  padding: 0 4px;
 }
 
 .stage {
@@ -102,4 +106,20 @@ svg { stroke-linecap: round; stroke-linejoin: round }
   & > header { margin-bottom: 1rem }
   & > header p { margin: 0 }
   & h2 { margin: 0.15rem 0 0.3rem; font: 600 1.5rem / 1.15 var(--font-heading) }
+}
+
+/* On a tablet the choices go above the map, and on a phone the details go below it. */
+@media (width < 75rem) {
+  .workbench { grid-template: auto max(36rem, 78dvh) / minmax(0, 1fr) 22rem; height: auto }
+  .controls { grid-column: 1 / -1; flex-flow: row wrap; gap: 0.75rem 2rem; overflow: visible }
+}
+
+@media (width < 52rem) {
+  .workbench { grid-template: none / minmax(0, 1fr); padding-inline: 0.6rem }
+  .panel { overflow: visible }
+  .sheet { margin-inline: 0.6rem; padding: 1rem }
+}
+
+@media (prefers-reduced-motion: reduce) {
+  * { transition: none !important }
 }

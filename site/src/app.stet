@@ -10,6 +10,7 @@ import ./views/controls {
   GoalSliders, Limit, SpecialtyPicker, Target, UrgencyPicker, goal_of, no_limit,
 }
 import ./views/masthead { Masthead }
+import ./views/method { Method }
 import ./views/overview { Overview }
 import ./views/region_panel { RegionPanel }
 import ./views/side_by_side { SideBySide }
@@ -50,7 +51,7 @@ view Page(
     Window.scroll("details", 0, 0)
   }
 
-  // This is for a region that's chosen farther down the page, out of sight of its details.
+  // This is for a region that's chosen where the top of its details may be out of sight.
   fn reveal_region(chosen_scheme: Scheme, number: Size) {
     select(chosen_scheme, number)
     Window.scroll_into_view("details")
@@ -89,12 +90,12 @@ view Page(
             comparison={@comparison}
             selection={selection}
             on.lens={@lens = value}
-            on.select={select(value.0, value.1)}
+            on.select={reveal_region(value.0, value.1)}
             on.list_bypasses={list_bypasses()}
             on.close={@town = ""}
           />
         } else {
-          <Overview comparison={@comparison} on.select={select(value.0, value.1)}/>
+          <Overview comparison={@comparison} on.select={reveal_region(value.0, value.1)}/>
         }
       </aside>
     </div>
@@ -106,5 +107,6 @@ view Page(
       on.select={reveal_region(value.0, value.1)}
     />
   </main>
+  <Method/>
   <Tooltips/>
 }

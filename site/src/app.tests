@@ -24,3 +24,13 @@ test "an address with impossible choices shows the usual ones" {
   tab = open_tab("/?target=400&limit=0&specialty=magic")
   expect tab.texts(css("output")) == ["70%", "None"]
 }
+
+test "the page fits a phone, a tablet and a laptop" {
+  tab = open_tab("/?town=Umburana&lens=bypasses&sheet=bypasses")
+  for width in [340, 900, 1280] {
+    tab.resize(width, 720)
+    expect not tab.overflows_horizontally(css("html"))
+      and not tab.overflows_horizontally(css(".panel"))
+    expect tab.bounding_box(css(".frame")).height > 300.0
+  }
+}

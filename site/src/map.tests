@@ -1,4 +1,4 @@
-import test_tabs { css }
+import test_tabs { css, open_tab, wait }
 import ./app
 import ./helpers { attributes, open_small_year, region_of }
 
@@ -26,4 +26,22 @@ test "a specialty or an urgency redraws the flows and the hospitals" {
   tab.click("Oncology")
   tab.click("Urgent")
   expect attributes(tab, ".flows path", "data-trip") == ["Jacitinã → Santa Iolanda"]
+}
+
+test "zooming in names the towns, and dragging the map selects nothing" {
+  tab = open_tab("/")
+  tab.resize(1440, 900)
+  expect tab.count(css(".town-names")) == 0
+  tab.click("Zoom in")
+  wait(1s)
+  expect tab.texts(css(".town-names text")).has("Jacitinã")
+  tab.point_at(css(".frame"), 300.0, 300.0)
+  tab.pointer_down()
+  tab.point_at(css(".frame"), 340.0, 320.0)
+  tab.pointer_up()
+  expect tab.count(css(".selected")) == 0
+  wait(1s)
+  tab.pointer_down()
+  tab.pointer_up()
+  expect tab.count(css(".selected")) == 1
 }

@@ -15,7 +15,7 @@ pub data RegionRow {
   residents: Int,
   admissions: Int,
   treats: Int?,
-  target: Text,
+  status: Text,
   sends: Int,
   imports: Int,
   net_beds: Int,
@@ -32,7 +32,7 @@ pub fn region_rows(comparison: Comparison, scheme: Scheme) -> List<RegionRow> {
     residents: region.population,
     admissions: region.balance.residents(),
     treats: region.balance.kept_percent(),
-    target: if region.is_short { "Missed" } else { "Met" },
+    status: if region.is_short { "Missed" } else { "Met" },
     sends: region.balance.sent,
     imports: region.balance.received,
     net_beds: net_beds(region.bed_days),
@@ -76,7 +76,6 @@ pub data DetourRow {
   km: Int,
   nearer: Text,
   nearer_km: Int,
-  extra_km: Int,
   admissions: Int,
 }
 
@@ -91,7 +90,6 @@ pub fn detour_row(detour: Detour) -> DetourRow {
     km: home.km_to(hospital),
     nearer: nearer.name,
     nearer_km: home.km_to(nearer),
-    extra_km: home.km_to(hospital) - home.km_to(nearer),
     admissions: detour.admissions,
   }
 }

@@ -54,14 +54,14 @@ test "every town is listed and downloaded once, with both its regions" {
 
 test "the table of bypasses has the state's, or else the selected region's" {
   tab = open_small_year("/?sheet=bypasses&lens=bypasses")
-  expect tab.texts(css(".tables tbody tr > :last-child")) == ["50", "30", "11"]
+  expect tab.texts(css(".tables tbody tr > :nth-child(4)")) == ["50", "30", "11"]
   tab.click("Towns")
   tab.type("Find a town", "Jacitinã")
   tab.press("enter")
   tab.click("See all in a table")
   wait(1s)
-  expect tab.texts(css(".tables tbody tr > :last-child")) == ["30", "11"]
+  expect tab.texts(css(".tables tbody tr > :nth-child(4)")) == ["30", "11"]
   expect cells(tab, 1)
-    == ["Jacitinã", "Porto Araçá", "General medicine", "231", "Campo do Umbu", "47", "184", "30"]
+    == ["Jacitinã", "Porto Araçá", "General medicine", "30", "231", "Campo do Umbu", "47"]
   expect tab.is_focused(css("#tables"))
 }

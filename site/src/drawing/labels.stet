@@ -15,7 +15,7 @@ const letter_width = 7.4
 pub fn labels_of(division: Division, size: F64) -> List<Label> {
   var labels = List<Label>()
   for region in division.regions.all {
-    if division.scheme == :traveled and not region.treats_anyone() { continue }
+    if region.towns.size < 3 and not region.treats_anyone() { continue }
     half_width = F64(region.name.char_count()) * letter_width * size / 2.0
     anchor = if division.scheme == :traveled {
       seat_of(towns[region.hub])

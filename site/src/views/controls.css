@@ -24,7 +24,7 @@ legend, label > span { margin-bottom: 0.3rem; padding: 0; font-weight: 600 }
 
 .thumbnail {
   width: auto;
-  height: clamp(2rem, 25dvh - 9.6rem, 5.5rem);
+  height: clamp(2rem, 25dvh - 9rem, 5.5rem);
 
   & path { fill: var(--region); stroke: var(--region); stroke-width: 2 }
 }
@@ -42,4 +42,18 @@ legend, label > span { margin-bottom: 0.3rem; padding: 0; font-weight: 600 }
   & label { gap: 0 }
   & label > span { display: flex; justify-content: space-between; margin: 0 }
   & output { color: var(--primary-text); font-variant-numeric: tabular-nums }
+}
+
+@media (width < 75rem) {
+  .specialties { flex: 100% }
+  .specialties > div { grid-template-columns: repeat(8, minmax(0, 1fr)) }
+  .thumbnail { height: 3.2rem }
+  .urgencies { flex: 1 18rem }
+  .sliders { flex: 2 24rem; grid-template-columns: 3fr 2fr; align-items: start; gap: 1.5rem }
+}
+
+@media (width < 52rem) {
+  .specialties > div { grid-template-columns: repeat(4, minmax(0, 1fr)) }
+  .specialty { align-content: start; padding-inline: 0; font-size: 0.75rem }
+  .thumbnail { height: 2.2rem }
 }

@@ -91,27 +91,29 @@ pub type Limit = Size where 5 <= it <= no_limit
 pub const no_limit = 65
 
 pub view GoalSliders(edit target: Target, edit limit: Limit) {
+  live limit_text = if @limit == no_limit { "None" } else { "{@limit} towns" }
+
   <div class="sliders">
     <label>
       <span>"Target" <output>"{@target}%"</output></span>
       <input type="range" aria-label="Target" min="30" max="100" value={edit @target}/>
-      <small>"of its own residents that each region should treat"</small>
+      <small>"Residents treated in their own region"</small>
     </label>
     <label>
       <span>
         "Size limit"
-        <output>
-          if @limit == no_limit { "None" } else { "{@limit} towns" }
-        </output>
+        <output>{@limit_text}</output>
       </span>
       <input
         type="range"
         aria-label="Size limit"
+        aria-valuetext={@limit_text}
         min="5"
         max={no_limit}
         step="5"
         value={edit @limit}
       />
+      <small>"The most towns in one region"</small>
     </label>
   </div>
 }

@@ -31,3 +31,5 @@ pattern line { stroke: var(--missed); stroke-width: 1.1; opacity: 0.5 }
   & .share { font-size: 12px; font-weight: 500 }
   &.missed .share { fill: var(--missed); font-weight: 700 }
 }
+
+.town-names { fill: var(--ink); font-size: 10px; opacity: 0.85; pointer-events: none; text-anchor: middle }

@@ -70,3 +70,19 @@ pub view Hatching() {
     </pattern>
   </defs>
 }
+
+// Names every town but the hubs of traveled regions, whose labels name them already.
+pub view TownNames(division: Division, size: F64) {
+  <g class="town-names">
+    for number, town in towns key number {
+      if division.scheme == :official or division.regions.of(number).hub != number {
+        <text
+          transform="translate({town.x} {town.y}) scale({size})"
+          y={if town.has_hospital() { 18 } else { 13 }}
+        >
+          {town.name}
+        </text>
+      }
+    }
+  </g>
+}

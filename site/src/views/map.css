@@ -20,7 +20,7 @@
   & text { fill: var(--muted-foreground); font-size: 11px; text-anchor: middle }
 }
 
-.map:has(:global(.spotlight)) :global(:is(.labels, .pin)) { display: none }
+.map:has(:global(.spotlight)) :global(:is(.labels, .town-names, .pin)) { display: none }
 
 .pin {
   fill: var(--ink);
@@ -30,4 +30,8 @@
   pointer-events: none;
 
   & text { font-size: 11.5px; font-style: italic; text-anchor: middle }
+}
+
+@media (width < 52rem) {
+  .frame { flex: none; aspect-ratio: 1 }
 }

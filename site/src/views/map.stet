@@ -6,7 +6,7 @@ import ../drawing/shapes
 import ../made_up/state { towns }
 import ../rules/study { Study }
 import ../selection { Selection }
-import ./land { Hatching, Labels, Land }
+import ./land { Hatching, Labels, Land, TownNames }
 import ./spotlight { Spotlight }
 import ./traffic { Flows, Hospitals, SelectedFlows }
 
@@ -37,6 +37,7 @@ pub view StateMap(
 
   // On a small map the words shrink a little, so that they leave some of it in sight.
   live pixel = min(@km_per_pixel, 1.7) / @zoom.scale
+  live has_room_for_names = @pixel < 0.55
 
   <div class="frame" on.mount={watch_size(element)}>
     <Zoomable label="Map, {division.scheme.label}" zoom={edit @zoom} most={4.0} fills={true}>
@@ -57,11 +58,15 @@ pub view StateMap(
           <Flows division={division} study={study} zoom={@zoom.scale}/>
         }
         <Hospitals study={study} selection={selection} zoom={@zoom.scale}/>
+        if @has_room_for_names { <TownNames division={division} size={@pixel}/> }
         <Labels division={division} size={@pixel}/>
         if selection is some(chosen) {
           <Pin
             town={chosen.town}
-            is_named={chosen.town != chosen.region.hub or division.scheme == :official}
+            is_named={
+              not @has_room_for_names
+                and (chosen.town != chosen.region.hub or division.scheme == :official)
+            }
             pixel={@pixel}
           />
           <g class="{chosen.lens.name}"><Spotlight pixel={@pixel}/></g>

@@ -4,7 +4,7 @@
   align-items: center;
   justify-content: space-between;
   gap: 0.75rem 1.5rem;
-  padding: 0.7rem 1.25rem;
+  padding: 0.7rem clamp(0.6rem, 2vw, 1.25rem);
 
   & h1 { font-size: 1.5rem; font-weight: 600; line-height: 1.15 }
   & em { color: var(--primary-text) }
@@ -14,3 +14,6 @@
 .masthead select { width: auto }
 
 pre { font-size: 0.8rem }
+
+.counts { width: 32rem; max-width: calc(100vw - 2rem) }
+.empty { padding-block: 1.5rem }

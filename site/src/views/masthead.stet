@@ -53,7 +53,7 @@ view CountsDialog(year: Int, on.close) {
     await on.close()
   }
 
-  <Dialog aria-label="Open counts" on.close={on.close()}>
+  <Dialog class="counts" aria-label="Open counts" on.close={on.close()}>
     <div class="stack">
       <h2>"Open counts"</h2>
       <p>

@@ -24,7 +24,7 @@ pub view Overview(comparison: Comparison, on.select: (Scheme, Size)) {
     }
   </header>
   if @total > 0 {
-    <p class="hint">"Select a region to see what it imports, sends away and bypasses."</p>
+    <p class="hint">"Select a region to see where its patients go."</p>
     for scheme in Scheme.all {
       <RegionList
         division={comparison.by(scheme)}

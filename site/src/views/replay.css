@@ -15,5 +15,5 @@
 
 @media (width < 40rem) {
   .replay button { grid-row: auto }
-  .replay p { grid-column: span 2; min-height: 2.6em }
+  .replay p { grid-column: span 2; min-height: 2.6em; margin-top: 0.3rem }
 }

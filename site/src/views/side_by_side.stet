@@ -66,7 +66,7 @@ view Ribbons(comparison: Comparison) {
         <Post block={block} division={comparison.traveled}/>
       }
     </svg>
-    <figcaption>"Each ribbon is as thick as the towns that it carries."</figcaption>
+    <figcaption>"A thicker ribbon carries more towns."</figcaption>
   </figure>
 }
 

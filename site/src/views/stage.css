@@ -61,5 +61,11 @@
   color: var(--muted-foreground);
 }
 
-.search { flex: 0 1 12rem }
+.search { flex: 1 8rem; max-width: 14rem }
 .search :global(input) { width: 100% }
+
+@media (width < 30rem) {
+  .search { max-width: none }
+}
+
+.swatch { width: 1.1rem; height: 0.8rem; border: 1px solid var(--border); background: var(--region) }

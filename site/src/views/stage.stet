@@ -83,6 +83,7 @@ view MapKey(lens: Lens?, overlay: Scheme?) {
     }
     <li><i class="cross">"+"</i>"Hospital with this care"</li>
     <li><i class="hatched"></i>"Below the target"</li>
+    <li><i class="swatch color--1"></i>"Treats nobody"</li>
     if overlay is some(scheme) { <li><i class="dashed"></i>"Boundary, {scheme.name}"</li> }
     <li class="muted">
       "Trips widen toward the hospital. Up to {most_arcs} of the largest are drawn."

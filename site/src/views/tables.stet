@@ -28,6 +28,7 @@ pub view Tables(
     </header>
     <tabs.Tabs
       id="sheets"
+      class="sheets"
       aria-label="Tables"
       items={Sheet.all}
       selected={@sheet}
@@ -61,7 +62,7 @@ view RegionTable(comparison: Comparison, scheme: Scheme, on.select: Size) {
     column("residents", "Residents"),
     column("admissions", "Admissions"),
     column("treats", "Treats its own"),
-    column("target", "Target"),
+    column("status", "Status"),
     column("sends", "Sends away"),
     column("imports", "Imports"),
     column("net_beds", "Net beds"),
@@ -77,12 +78,12 @@ view RegionTable(comparison: Comparison, scheme: Scheme, on.select: Size) {
   <p class="note">
     "Net beds are those that other regions' residents fill here on an average day, less those that its own fill elsewhere."
   </p>
-  <data_table.Table table={@table} label="Regions">
+  <data_table.Table table={@table} label="Regions" cards={false} class="pin-first">
     view cell(row, field) {
       match field {
         "region" => <button class="link" on.click={on.select(row.hub)}>{row.region}</button>
         "treats" => if row.treats is some(percent) { "{percent}%" } else { "–" }
-        "target" => <span class="badge" class.danger={row.target == "Missed"}>{row.target}</span>
+        "status" => <span class="badge" class.danger={row.status == "Missed"}>{row.status}</span>
         "net_beds" => "{if row.net_beds > 0 { "+" } else { "" }}{row.net_beds.with_commas()}"
         else => "{grouped(@table.cell_text(row, field))}"
       }
@@ -107,7 +108,8 @@ view TownTable(comparison: Comparison) {
     Files.download(Files.from_bytes(name, "text/csv", towns_as_csv(comparison)))
   }
 
-  <DataTable table={@table} label="Towns">
+  <p class="note">"Each town is in one official region and one traveled region."</p>
+  <DataTable table={@table} label="Towns" cards={false}>
     view cell(row, field) { {grouped(@table.cell_text(row, field))} }
     view buttons() {
       <button on.click={download()}><Icon name={icons.download}/>"Download all towns"</button>
@@ -120,11 +122,10 @@ view DetourTable(comparison: Comparison, selection: Selection?) {
     column("home", "From"),
     column("hospital", "Treated in"),
     column("specialty", "Specialty"),
+    column("admissions", "Admissions"),
     column("km", "Trip, km"),
     column("nearer", "Nearest that offers it"),
     column("nearer_km", "Nearest, km"),
-    column("extra_km", "Extra km"),
-    column("admissions", "Admissions"),
   ]
   live homes = if selection is some(chosen) {
     chosen.region.towns
@@ -147,7 +148,12 @@ view DetourTable(comparison: Comparison, selection: Selection?) {
       "Trips in the whole state. Select a region to see only its residents'."
     }
   </p>
-  <DataTable table={@table} label="Bypassing trips" empty="No trip passes a nearer hospital.">
+  <DataTable
+    table={@table}
+    label="Bypassing trips"
+    cards={false}
+    empty="No trip passes a nearer hospital."
+  >
     view cell(row, field) { {grouped(@table.cell_text(row, field))} }
   </DataTable>
 }
