@@ -17,7 +17,9 @@ test "regions are marked only when the size limit keeps them from the target" {
   tab = open_tab("/")
   expect tab.count(css(".map .short")) == 0
   tab.type("Size limit", "10")
-  expect tab.count(css(".map .short")) > 0
+  short = tab.count(css(".map .short"))
+  expect short > 0 and tab.count(css(".list-traveled .region.missed")) == short
+  expect tab.texts(css(".specialty[aria-pressed=true] .missed")) == ["▼ {short}"]
 }
 
 test "an address with impossible choices shows the usual ones" {
@@ -33,4 +35,9 @@ test "the page fits a phone, a tablet and a laptop" {
       and not tab.overflows_horizontally(css(".panel"))
     expect tab.bounding_box(css(".frame")).height > 300.0
   }
+}
+
+test "the page survives being clicked at random" {
+  set_time_limit(3m)
+  open_tab("/").run_random_steps(50)
 }

@@ -22,6 +22,8 @@ legend, label > span { margin-bottom: 0.3rem; padding: 0; font-weight: 600 }
   & small { display: block; color: var(--muted-foreground); font-size: 0.75rem; font-weight: 400 }
 }
 
+.missed { color: var(--missed); white-space: nowrap }
+
 .thumbnail {
   width: auto;
   height: clamp(2rem, 25dvh - 9rem, 5.5rem);

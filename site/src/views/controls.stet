@@ -34,6 +34,7 @@ pub view SpecialtyPicker(
 view SpecialtyButton(care: Care, counts: List<Count>, goal: Goal, is_chosen: Bool, on.choose) {
   live study = Study(towns, counts, care)
   live division = atlas.as_traveled(atlas.merge(@study, goal).outcome, @study, goal.target)
+  live short = @division.regions.short_count()
   live label = care.specialty?.label else "All specialties"
 
   <button
@@ -50,6 +51,9 @@ view SpecialtyButton(care: Care, counts: List<Count>, goal: Goal, is_chosen: Boo
           "No admissions"
         } else {
           {@division.regions.all.size.with_noun("region", "regions")}
+          if @short > 0 {
+            <span class="missed" data-tip="{@short} below the target">" ▼ {@short}"</span>
+          }
         }
       </small>
     </span>
