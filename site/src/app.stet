@@ -64,7 +64,7 @@ view Page(
   }
 
   <Masthead year={@shown_year} on.year={@year = value}/>
-  <main on.keydown.escape={@town = ""}>
+  <main on.keydown.escape={if not event.in_text_field { @town = "" }}>
     <div class="workbench">
       <section class="controls" aria-label="Choices">
         <SpecialtyPicker
