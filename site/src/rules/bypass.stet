@@ -34,6 +34,10 @@ pub fn bypasses(towns: [Town], trips: [Count]) -> List<Bypass> {
     towns.get(bypass.nearer) is some(town) and town.offers.has(bypass.trip.specialty)
   }
 
+  claim every bypass in result {
+    towns.get(bypass.nearer) is some(town) and passes(towns, bypass.trip, town)
+  }
+
   // Nobody who was treated in their own town is said to have bypassed anything.
   claim every bypass in result { bypass.trip.home != bypass.trip.hospital }
   claim result.map(bypass => bypass.trip)

@@ -36,6 +36,17 @@ pub fn describe(
   // Every town's region is listed.
   claim every id in partition.region_of { result.all.any(region => region.id == id) }
 
+  // A region lists just its own towns, and has its own admissions.
+  claim every region in result.all {
+    every town in 0..partition.region_of.size {
+      region.towns.has(town) == (partition.region_of[town] == region.id)
+    }
+  }
+
+  claim every region in result.all {
+    balances(study.flows, partition.region_of).get(region.id) == region.balance
+  }
+
   // A region is marked exactly when it misses the target.
   claim every region in result.all {
     region.is_short == misses(partition.region_of, study.flows, region.id, target)
