@@ -1,5 +1,6 @@
 import test_tabs { css, open_tab }
 import ./helpers { region_of }
+import ./made_up/admissions
 
 with test_tabs
 
@@ -40,4 +41,12 @@ test "the page fits a phone, a tablet and a laptop" {
 test "the page survives being clicked at random" {
   set_time_limit(3m)
   open_tab("/").run_random_steps(50)
+}
+
+test "each year shows its own admissions" {
+  tab = open_tab("/")
+  tab.type("Year", "2024")
+  total = admissions.counts_in(2024).sum(count => count.admissions)
+  expect tab.has_text(css(".panel header"), "There were {total.with_commas()} in all")
+  expect tab.address() == "/?year=2024"
 }

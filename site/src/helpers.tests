@@ -1,4 +1,5 @@
 import test_tabs { BrowserTab, css, open_tab }
+import ./made_up/official { OfficialRegion, assigned }
 
 pub const header = "year,home,hospital,specialty,urgency,admissions\n"
 
@@ -45,3 +46,7 @@ pub fn attributes(tab: BrowserTab, selector: Str, name: Str) -> List<Text> {
 }
 
 pub fn click_town(tab: BrowserTab, town: Str) { tab.click(css(`.map [data-town="` + town + `"]`)) }
+
+pub fn towns_in(region: OfficialRegion) -> List<Int> {
+  List.filled_by(assigned.size, town => town).filter(town => assigned[town] == region)
+}

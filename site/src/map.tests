@@ -45,3 +45,10 @@ test "zooming in names the towns, and dragging the map selects nothing" {
   tab.pointer_up()
   expect tab.count(css(".selected")) == 1
 }
+
+test "the specialty buttons count the regions for the chosen urgency" {
+  tab = open_small_year()
+  tab.click("Emergency")
+  expect tab.texts(css(".specialty small"))
+    == ["1 region"] + List<Text>.filled(6, "No admissions") + ["1 region"]
+}

@@ -1,6 +1,7 @@
 import test_tabs { css, wait }
 import ./app
-import ./helpers { attributes, open_small_year }
+import ./drawing/shapes { town_shapes }
+import ./helpers { attributes, open_small_year, towns_in }
 import ./made_up/official { OfficialRegion, assigned }
 
 with test_tabs
@@ -30,6 +31,9 @@ test "the official map marks the regions that miss the target, as the target mov
   expect tab.count(css(".map.traveled")) == 0
   expect tab.count(css(".map .short")) == 8
   expect attributes(tab, "path.crossing", "data-trip").has("Jacitinã → Santa Iolanda")
+  expect tab.texts(css(".map .labels .missed")).has("Chapada▼ 13%")
+  expect tab.attribute(css(`.map .short[data-region="Chapada"]`), "d")
+    == towns_in(:chapada).map(town => town_shapes[town]).join("")
 
   // Agreste keeps 600 of 700, which is 85.7%.
   tab.type("Target", "85")

@@ -1,6 +1,7 @@
 import test_tabs { css, open_tab }
 import ./app
-import ./helpers { attributes, click_town, open_small_year }
+import ./helpers { attributes, click_town, open_small_year, towns_in }
+import ./made_up/state { towns }
 
 with test_tabs
 
@@ -86,8 +87,13 @@ test "the selection follows its town as the regions are redrawn, until it's clos
 }
 
 test "a region lists its towns on the other map, and leads there" {
-  tab = open_small_year("/?scheme=official&town=Ibinhama")
-  expect tab.has_text(css(".about"), "Official · ")
+  // The whole state is one traveled region for this care.
+  tab = open_small_year("/?scheme=official&town=Ibinhama&specialty=neurosurgery")
+  members = towns_in(:metropolitan).map(town => towns[town])
+  residents = members.sum(town => town.population).with_commas()
+  expect tab.texts(css(".about")) == ["Official · 9 towns · {residents} residents"]
+  expect tab.texts(css(".overlaps button")) == ["9 in Porto Araçá"]
+  expect tab.texts(css(".overlaps small")) == [members.map(town => town.name).sorted().join(", ")]
   tab.click(css(".overlaps p:first-of-type button"))
   expect tab.has_text(css(".about"), "As traveled · ") and tab.count(css(".map.traveled")) == 1
 }

@@ -1,7 +1,6 @@
 import test_tabs { BrowserTab, css, wait }
 import ./app
-import ./helpers { open_small_year }
-import ./made_up/official { assigned }
+import ./helpers { open_small_year, towns_in }
 import ./made_up/state { towns }
 
 with test_tabs
@@ -12,7 +11,7 @@ fn cells(tab: BrowserTab, row: Int) -> List<Text> {
 
 test "the table of regions has each one's figures" {
   tab = open_small_year()
-  members = List.filled_by(towns.size, it => it).filter(town => assigned[town] == :metropolitan)
+  members = towns_in(:metropolitan)
   residents = members.sum(town => towns[town].population).with_commas()
 
   // Metropolitana imports 1,316 bed days and sends away 300.
