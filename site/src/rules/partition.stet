@@ -57,7 +57,12 @@ pub fn Partition.touch(self, a: Size, b: Size) -> Bool {
 }
 
 pub fn Partition.regions(self) -> List<Size> {
+  claim result == range_list(0, @region_of.size).filter(town => @region_of[town] == town)
+
+  // Every town's region is listed, just once, and no region is empty.
   claim every region in @region_of { result.has(region) }
+  claim result.all_distinct(region => region)
+  claim every region in result { @region_of.get(region) == region }
 
   var regions = List<Size>()
   for town, region in @region_of {
@@ -70,7 +75,8 @@ pub fn Partition.regions(self) -> List<Size> {
 }
 
 pub fn Partition.towns_in(self, region: Size) -> List<Size> {
-  claim every town in 0..@region_of.size { result.has(town) == (@region_of[town] == region) }
+  claim every town: Size { result.has(town) == (@region_of.get(town) == region) }
+  claim result.all_distinct(town => town)
 
   var towns = List<Size>()
   for town, its_region in @region_of {

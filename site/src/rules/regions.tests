@@ -44,3 +44,8 @@ test "a region that treats nobody is named for its largest town" {
   region = two_regions(Care { specialty: :cardiology }).of(0)
   expect region.name == "Middle" and not region.treats_anyone()
 }
+
+test "a state with no towns has no regions, and nothing to send" {
+  regions = describe(Partition(0, []), [], [], Study([], [], Care {}), 70)
+  expect regions.all == [] and regions.total() == Balance {}
+}
