@@ -1,8 +1,12 @@
 // The figures that the page shows for each region.
+import ./care { Care }
+import ./counts { Count, counted, days_counted, is_for }
 import ./flows { Balance, Flow, Percent, admissions, balances, misses }
 import ./partition { Partition }
 import ./study { Study }
 import ./town { Town }
+
+part proofs/regions
 
 // `hub` is the town that treats the most patients, or the largest if none treats any. `bypassing`
 // counts the residents' admissions that passed a nearer hospital.
@@ -58,11 +62,21 @@ pub fn describe(
   // No admission is lost or counted twice.
   claim result.all.sum(region => region.balance.kept)
       + result.all.sum(region => region.balance.sent)
-    == study.flows.sum(flow => flow.admissions)
+    == study.counts.sum(count => count.admissions)
 
   // A region has its own admissions.
   claim every region in result.all {
-    balances(study.flows, partition.region_of).get(region.id) == region.balance
+    region.balance.kept == counted(study.counts, partition.region_of, region.id, :kept)
+      and region.balance.sent == counted(study.counts, partition.region_of, region.id, :sent)
+      and region.balance.received
+        == counted(study.counts, partition.region_of, region.id, :received)
+  }
+
+  claim every region in result.all {
+    region.bed_days.kept == days_counted(study.counts, partition.region_of, region.id, :kept)
+      and region.bed_days.sent == days_counted(study.counts, partition.region_of, region.id, :sent)
+      and region.bed_days.received
+        == days_counted(study.counts, partition.region_of, region.id, :received)
   }
 
   // A region is marked exactly when it misses the target.
@@ -99,27 +113,62 @@ pub fn describe(
   Regions { partition, all: all.sorted_by(region => -region.population) }
 }
 
-// A number that isn't a region's has no admissions, so a total loses nothing by leaving it out.
-proof fn listed_regions_have_all(
+// The whole way from a year's counts to what the page says of a region, told by its list of towns.
+pub proof fn figures_come_from_the_year(
   partition: Partition,
-  flows: [Flow],
-  found: [Balance],
-  ids: [Size],
+  towns: [Town],
+  names: [Text],
+  year: [Count],
+  care: Care,
+  target: Percent,
 ) {
-  require ids
-    == range_list(0, partition.region_of.size).filter(town => partition.region_of[town] == town)
-  require found.size == partition.region_of.size
-  require every region, balance in found {
-    balance.kept == admissions(flows, partition.region_of, region, :kept)
-      and balance.sent == admissions(flows, partition.region_of, region, :sent)
-      and balance.received == admissions(flows, partition.region_of, region, :received)
+  claim if Study(towns, year, care) returns study {
+    if describe(partition, towns, names, study, target) returns regions {
+      every region in regions.all {
+        kept = trips_in(year, care, region.towns, true, true)
+        sent = trips_in(year, care, region.towns, true, false)
+        region.balance.kept == kept
+          and region.balance.sent == sent
+          and region.balance.received == trips_in(year, care, region.towns, false, true)
+          and region.is_short == (kept + sent == 0 or 100 * kept < target * (kept + sent))
+      }
+    }
   }
 
-  claim ids.sum(id => found[id].kept) == found.sum(balance => balance.kept)
-  claim ids.sum(id => found[id].sent) == found.sum(balance => balance.sent)
-  claim ids.sum(id => found[id].received) == found.sum(balance => balance.received)
+  if Study(towns, year, care) returns study {
+    if describe(partition, towns, names, study, target) returns regions {
+      prove every region in regions.all {
+        counted(study.counts, partition.region_of, region.id, :kept)
+            == trips_in(year, care, region.towns, true, true)
+          and counted(study.counts, partition.region_of, region.id, :sent)
+            == trips_in(year, care, region.towns, true, false)
+          and counted(study.counts, partition.region_of, region.id, :received)
+            == trips_in(year, care, region.towns, false, true)
+      } by {
+        counted_by_towns(year, care, partition.region_of, region.id, region.towns)
+      }
+    }
+  }
+}
 
-  prove every id, balance in found { partition.region_of[id] == id or balance == Balance {} }
+// The year's admissions for this care, of those who do or don't live in these towns, and who are or
+// aren't treated in them.
+spec fn trips_in(
+  year: [Count],
+  care: Care,
+  towns: [Size],
+  lives_there: Bool,
+  is_treated_there: Bool,
+) -> Int {
+  year.sum(
+    count => if is_for(care, count)
+        and towns.has(count.home) == lives_there
+        and towns.has(count.hospital) == is_treated_there {
+      count.admissions
+    } else {
+      0
+    }
+  )
 }
 
 pub fn treated_in_each(town_count: Size, study: Study) -> List<Int> {

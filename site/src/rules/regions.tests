@@ -1,5 +1,3 @@
-import ./care { Care }
-import ./counts { Count }
 import ./partition { Border }
 
 const towns: List<Town> = [
@@ -48,4 +46,14 @@ test "a region that treats nobody is named for its largest town" {
 test "a state with no towns has no regions, and nothing to send" {
   regions = describe(Partition(0, []), [], [], Study([], [], Care {}), 70)
   expect regions.all == [] and regions.total() == Balance {}
+}
+
+test "a study leaves out the other specialties and urgencies, for every figure" {
+  others = [
+    Count { home: 1, hospital: 2, specialty: :general, urgency: :elective, admissions: 100 },
+    Count { home: 0, hospital: 2, specialty: :cardiology, urgency: :urgent, admissions: 1000 },
+  ]
+  study = Study(towns, others + year, Care { specialty: :general, urgency: :urgent })
+  expect study.admissions() == 34 and study.bypassing() == 4
+  expect study.bed_days.sum(flow => flow.admissions) == 170
 }

@@ -1,20 +1,31 @@
 // One kind of care in one year, with all that's worked out from it before any region is drawn.
 import ./bypass { Bypass, bypasses }
 import ./care { Care }
-import ./counts { Count, counts_of, flows_of }
-import ./flows { Flow }
+import ./counts { Count, counts_of, days_counted, flows_of, is_for, stand_for }
+import ./flows { Direction, Flow, admissions }
 import ./town { Town }
 
 // `bed_days` has the same trips as `flows`, but counts the days that they keep a bed.
-pub data Study {
-  care: Care,
-  counts: List<Count>,
-  flows: List<Flow>,
-  bed_days: List<Flow>,
-  bypasses: List<Bypass>,
+pub type Study {
+  pub readonly care: Care,
+  pub readonly counts: List<Count>,
+  pub readonly flows: List<Flow>,
+  pub readonly bed_days: List<Flow>,
+  pub readonly bypasses: List<Bypass>,
 }
+  claim stand_for(@flows, @counts)
+  claim every region_of: List<Size> {
+    every region: Size {
+      every direction: Direction {
+        admissions(@bed_days, region_of, region, direction)
+          == days_counted(@counts, region_of, region, direction)
+      }
+    }
+  }
 
 pub fn Study.new(towns: [Town], year: [Count], care: Care) -> Study {
+  claim result.care == care and result.counts == year.filter(count => is_for(care, count))
+
   counts = counts_of(care, year)
   Study {
     care,
@@ -28,6 +39,10 @@ pub fn Study.new(towns: [Town], year: [Count], care: Care) -> Study {
   }
 }
 
-pub fn Study.admissions(self) -> Int { @flows.sum(flow => flow.admissions) }
+pub fn Study.admissions(self) -> Int {
+  claim result == @counts.sum(count => count.admissions)
+
+  @flows.sum(flow => flow.admissions)
+}
 
 pub fn Study.bypassing(self) -> Int { @bypasses.sum(bypass => bypass.trip.admissions) }

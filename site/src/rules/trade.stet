@@ -1,7 +1,7 @@
 // What one region imports and sends away, and how it overlaps the regions of another map.
 import ./bypass { Bypass }
 import ./care { Specialty }
-import ./counts { Count }
+import ./counts { Count, goes }
 import ./flows { Direction, Flow }
 import ./regions { Region, Regions }
 
@@ -12,16 +12,7 @@ pub fn trips_of(
   region: Size,
   direction: Direction,
 ) -> List<Count> {
-  claim result == counts.filter(count => {
-    lives_here = region_of.get(count.home) == region
-    is_treated_here = region_of.get(count.hospital) == region
-    match direction {
-      :kept => lives_here and is_treated_here
-      :sent => lives_here and not is_treated_here
-      :received => is_treated_here and not lives_here
-      :elsewhere => not lives_here and not is_treated_here
-    }
-  })
+  claim result == counts.filter(count => goes(count, region_of, region, direction))
 
   counts.filter(count => {
     flow = Flow { home: count.home, hospital: count.hospital, admissions: count.admissions }
