@@ -14,11 +14,32 @@ spec fn passes(towns: [Town], trip: Count, town: Town) -> Bool {
     and home.km_to(town) < home.km_to(used)
 }
 
+pub spec fn passes_any(towns: [Town], trip: Count) -> Bool {
+  towns.any(town => passes(towns, trip, town))
+}
+
+// Whether the hospital in `nearer` is passed, and no other that offers the specialty is nearer
+// still.
+pub spec fn passes_nearest(towns: [Town], trip: Count, nearer: Size) -> Bool {
+  towns.get(trip.home) is some(home)
+    and towns.get(nearer) is some(named)
+    and passes(towns, trip, named)
+    and every town in towns {
+      if town.offers.has(trip.specialty) { home.km_to(named) <= home.km_to(town) }
+    }
+}
+
+// Whether `found` has just the trips that pass a hospital, each with the nearest one.
+pub spec fn are_the_bypasses(found: [Bypass], towns: [Town], trips: [Count]) -> Bool {
+  found.map(bypass => bypass.trip) == trips.filter(trip => passes_any(towns, trip))
+    and every bypass in found { passes_nearest(towns, bypass.trip, bypass.nearer) }
+}
+
 pub fn bypass_of(towns: [Town], trip: Count) -> Bypass? {
   require trip.home < towns.size and trip.hospital < towns.size
   claim (result is not none) == any town in towns { passes(towns, trip, town) }
   claim if result is some(bypass) {
-    bypass.trip == trip and bypass.nearer < towns.size and passes(towns, trip, towns[bypass.nearer])
+    bypass.trip == trip and passes_nearest(towns, trip, bypass.nearer)
   }
 
   home = towns[trip.home]
@@ -29,19 +50,15 @@ pub fn bypass_of(towns: [Town], trip: Count) -> Bypass? {
 
 // Each trip is judged by its own specialty, even when several are being looked at together.
 pub fn bypasses(towns: [Town], trips: [Count]) -> List<Bypass> {
+  claim are_the_bypasses(result, towns, trips)
+
   // No hospital is ever said to be bypassed for care that it doesn't offer.
   claim every bypass in result {
     towns.get(bypass.nearer) is some(town) and town.offers.has(bypass.trip.specialty)
   }
 
-  claim every bypass in result {
-    towns.get(bypass.nearer) is some(town) and passes(towns, bypass.trip, town)
-  }
-
   // Nobody who was treated in their own town is said to have bypassed anything.
   claim every bypass in result { bypass.trip.home != bypass.trip.hospital }
-  claim result.map(bypass => bypass.trip)
-    == trips.filter(trip => towns.any(town => passes(towns, trip, town)))
 
   var found = List<Bypass>()
   for trip in trips {

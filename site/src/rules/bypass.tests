@@ -35,3 +35,9 @@ test "distance is measured across both directions, and rounded" {
   expect town.km_to(Town { ..town, x: 10, y: 50 }) == 50
   expect town.km_to(Town { ..town, x: 42, y: 12 }) == 3
 }
+
+test "a town is no distance from itself, and the map's far corners are measured too" {
+  corner = Town { name: "", x: 0, y: 0, population: 1 }
+  expect corner.km_to(corner) == 0
+  expect corner.km_to(Town { ..corner, x: 65_535, y: 65_535 }) == 92_680
+}

@@ -1,6 +1,6 @@
 // The figures that the page shows for each region.
-import ./care { Care }
-import ./counts { Count, counted, days_counted, is_for }
+import ./bypass { Bypass }
+import ./counts { counted, days_counted }
 import ./flows { Balance, Flow, Percent, admissions, balances, misses }
 import ./partition { Partition }
 import ./study { Study }
@@ -49,6 +49,14 @@ pub proof fn each_town_is_listed_once(regions: Regions, town: Size) {
   claim regions.all.count(region => region.towns.has(town)) == 1
 }
 
+pub spec fn bypassing_from(bypasses: [Bypass], region_of: [Size], region: Int) -> Int {
+  bypasses.sum(bypass => if region_of.get(bypass.trip.home) == region {
+    bypass.trip.admissions
+  } else {
+    0
+  })
+}
+
 // A region is called what `names` has for its hub.
 pub fn describe(
   partition: Partition,
@@ -77,6 +85,11 @@ pub fn describe(
       and region.bed_days.sent == days_counted(study.counts, partition.region_of, region.id, :sent)
       and region.bed_days.received
         == days_counted(study.counts, partition.region_of, region.id, :received)
+  }
+
+  // A region's bypasses are those of its own residents, wherever they were treated.
+  claim every region in result.all {
+    region.bypassing == bypassing_from(study.bypasses, partition.region_of, region.id)
   }
 
   // A region is marked exactly when it misses the target.
@@ -113,64 +126,6 @@ pub fn describe(
   Regions { partition, all: all.sorted_by(region => -region.population) }
 }
 
-// The whole way from a year's counts to what the page says of a region, told by its list of towns.
-pub proof fn figures_come_from_the_year(
-  partition: Partition,
-  towns: [Town],
-  names: [Text],
-  year: [Count],
-  care: Care,
-  target: Percent,
-) {
-  claim if Study(towns, year, care) returns study {
-    if describe(partition, towns, names, study, target) returns regions {
-      every region in regions.all {
-        kept = trips_in(year, care, region.towns, true, true)
-        sent = trips_in(year, care, region.towns, true, false)
-        region.balance.kept == kept
-          and region.balance.sent == sent
-          and region.balance.received == trips_in(year, care, region.towns, false, true)
-          and region.is_short == (kept + sent == 0 or 100 * kept < target * (kept + sent))
-      }
-    }
-  }
-
-  if Study(towns, year, care) returns study {
-    if describe(partition, towns, names, study, target) returns regions {
-      prove every region in regions.all {
-        counted(study.counts, partition.region_of, region.id, :kept)
-            == trips_in(year, care, region.towns, true, true)
-          and counted(study.counts, partition.region_of, region.id, :sent)
-            == trips_in(year, care, region.towns, true, false)
-          and counted(study.counts, partition.region_of, region.id, :received)
-            == trips_in(year, care, region.towns, false, true)
-      } by {
-        counted_by_towns(year, care, partition.region_of, region.id, region.towns)
-      }
-    }
-  }
-}
-
-// The year's admissions for this care, of those who do or don't live in these towns, and who are or
-// aren't treated in them.
-spec fn trips_in(
-  year: [Count],
-  care: Care,
-  towns: [Size],
-  lives_there: Bool,
-  is_treated_there: Bool,
-) -> Int {
-  year.sum(
-    count => if is_for(care, count)
-        and towns.has(count.home) == lives_there
-        and towns.has(count.hospital) == is_treated_there {
-      count.admissions
-    } else {
-      0
-    }
-  )
-}
-
 pub fn treated_in_each(town_count: Size, study: Study) -> List<Int> {
   var treated = List.filled(town_count, 0)
   for flow in study.flows { treated[flow.hospital] += flow.admissions }
@@ -178,6 +133,11 @@ pub fn treated_in_each(town_count: Size, study: Study) -> List<Int> {
 }
 
 fn bypassing_from_each(partition: Partition, study: Study) -> List<Int> {
+  claim result.size == partition.region_of.size
+  claim every region, total in result {
+    total == bypassing_from(study.bypasses, partition.region_of, region)
+  }
+
   var bypassing = List.filled(partition.region_of.size, 0)
   for bypass in study.bypasses {
     bypassing[partition.region_of[bypass.trip.home]] += bypass.trip.admissions

@@ -1,3 +1,5 @@
+import ./care { Care }
+import ./counts { Count }
 import ./partition { Border }
 
 const towns: List<Town> = [

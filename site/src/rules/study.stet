@@ -1,5 +1,5 @@
 // One kind of care in one year, with all that's worked out from it before any region is drawn.
-import ./bypass { Bypass, bypasses }
+import ./bypass { Bypass, are_the_bypasses, bypasses }
 import ./care { Care }
 import ./counts { Count, counts_of, days_counted, flows_of, is_for, stand_for }
 import ./flows { Direction, Flow, admissions }
@@ -25,6 +25,7 @@ pub type Study {
 
 pub fn Study.new(towns: [Town], year: [Count], care: Care) -> Study {
   claim result.care == care and result.counts == year.filter(count => is_for(care, count))
+  claim are_the_bypasses(result.bypasses, towns, result.counts)
 
   counts = counts_of(care, year)
   Study {

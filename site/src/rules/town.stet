@@ -10,6 +10,12 @@ pub fn Town.has_hospital(self) -> Bool { not @offers.is_empty() }
 // Distances are in a straight line, to the nearest kilometer. So two hospitals that the page shows
 // as equally far away are treated as equally far.
 pub fn Town.km_to(self, other: Town) -> Int {
+  // The true distance is within half a kilometer of the result. Both are doubled and squared here.
+  spec squared =
+    4 * ((Int(@x) - other.x) * (Int(@x) - other.x) + (Int(@y) - other.y) * (Int(@y) - other.y))
+  claim result >= 0 and squared < (2 * result + 1) * (2 * result + 1)
+  claim result == 0 or (2 * result - 1) * (2 * result - 1) < squared
+
   (across, down) = (Int(@x) - other.x, Int(@y) - other.y)
   if across == 0 and down == 0 { return 0 }
   F64(across * across + down * down).sqrt().round().to_int_clamped(low: 0)

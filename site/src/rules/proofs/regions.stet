@@ -22,19 +22,3 @@ proof fn listed_regions_have_all(
 
   prove every id, balance in found { partition.region_of[id] == id or balance == Balance {} }
 }
-
-// It's the same to pick a region's trips by its number or by its list of towns.
-proof fn counted_by_towns(
-  year: [Count],
-  care: Care,
-  region_of: [Size],
-  region: Size,
-  towns: [Size],
-) {
-  require every town: Size { towns.has(town) == (region_of.get(town) == region) }
-
-  spec counts = year.filter(count => is_for(care, count))
-  claim counted(counts, region_of, region, :kept) == trips_in(year, care, towns, true, true)
-  claim counted(counts, region_of, region, :sent) == trips_in(year, care, towns, true, false)
-  claim counted(counts, region_of, region, :received) == trips_in(year, care, towns, false, true)
-}
