@@ -30,10 +30,70 @@ pub data Detour {
   admissions: Int = 0,
 }
 
+pub spec fn is_part_of(bypass: Bypass, detour: Detour) -> Bool {
+  bypass.trip.home == detour.home
+    and bypass.trip.hospital == detour.hospital
+    and bypass.trip.specialty == detour.specialty
+    and bypass.nearer == detour.nearer
+}
+
+// Whether `found` has every bypass by a resident of `homes` in exactly one detour, and nothing
+// else.
+pub spec fn are_the_detours(found: [Detour], homes: [Size], bypasses: [Bypass]) -> Bool {
+  found.all_distinct(detour => (detour.home, detour.hospital, detour.specialty, detour.nearer))
+    and (every bypass in bypasses {
+      homes.has(bypass.trip.home) == found.any(detour => is_part_of(bypass, detour))
+    })
+    and every detour in found {
+      bypasses.any(bypass => is_part_of(bypass, detour))
+        and detour.admissions == admissions_in(detour, bypasses)
+    }
+}
+
+spec fn admissions_in(detour: Detour, bypasses: [Bypass]) -> Int {
+  bypasses.sum(bypass => if is_part_of(bypass, detour) { bypass.trip.admissions } else { 0 })
+}
+
+spec fn route_of(bypass: Bypass) -> Detour {
+  Detour {
+    home: bypass.trip.home,
+    hospital: bypass.trip.hospital,
+    specialty: bypass.trip.specialty,
+    nearer: bypass.nearer,
+  }
+}
+
 // Returns the detours that the residents of `homes` make, with the largest first.
 pub fn detours_from(homes: [Size], bypasses: [Bypass]) -> List<Detour> {
+  claim are_the_detours(result, homes, bypasses)
+  claim result.sum(detour => detour.admissions)
+    == bypasses.sum(bypass => if homes.has(bypass.trip.home) { bypass.trip.admissions } else { 0 })
+  claim every i in 1..result.size { result[i - 1].admissions >= result[i].admissions }
+
   var totals = Map<Detour, Int>()
-  for Bypass { trip, nearer } in bypasses {
+  for at, Bypass { trip, nearer } in bypasses {
+    invariant every detour, _ in totals {
+      detour.admissions == 0
+        and homes.has(detour.home)
+        and bypasses[..at].any(bypass => is_part_of(bypass, detour))
+    }
+
+    invariant every bypass in bypasses[..at] {
+      if homes.has(bypass.trip.home) { totals.has(route_of(bypass)) }
+    }
+
+    invariant every detour: Detour {
+      if detour.admissions == 0 and homes.has(detour.home) {
+        (totals.get(detour) else 0) == admissions_in(detour, bypasses[..at])
+      }
+    }
+
+    invariant totals.values().sum() == bypasses[..at].sum(bypass => if homes.has(bypass.trip.home) {
+      bypass.trip.admissions
+    } else {
+      0
+    })
+
     if not homes.has(trip.home) { continue }
     detour = Detour { home: trip.home, hospital: trip.hospital, specialty: trip.specialty, nearer }
     totals.get_or_insert(detour, 0) += trip.admissions
@@ -48,8 +108,17 @@ pub data Total<K> { of: K, admissions: Int }
 
 // Adds up the counts that have the same key, with the largest total first.
 pub fn totals_by<K: Key + Copy + Owned>(counts: [Count], key: fn(Count) -> K) -> List<Total<K>> {
+  claim result.all_distinct(total => total.of)
+  claim result.sum(total => total.admissions) == counts.sum(count => count.admissions)
+  claim every i in 1..result.size { result[i - 1].admissions >= result[i].admissions }
+
   var totals = Map<K, Int>()
-  for count in counts { totals.get_or_insert(key(count), 0) += count.admissions }
+  for at, count in counts {
+    invariant totals.values().sum() == counts[..at].sum(it => it.admissions)
+
+    totals.get_or_insert(key(count), 0) += count.admissions
+  }
+
   totals.map((of, admissions) => Total { of, admissions }).sorted_by(total => -total.admissions)
 }
 

@@ -46,3 +46,20 @@ test "a region's trips add up to its balance" (
     expect totals.sum(total => total.admissions) == expected
   }
 }
+
+test "each total has just the admissions with its key" (rows: List<(Town, Specialty, u8)>) {
+  counts = rows.map(((home, specialty, admissions)) => Count {
+    home,
+    hospital: 0,
+    specialty,
+    urgency: :urgent,
+    admissions,
+  })
+
+  totals = totals_by(counts, count => count.home)
+  for home in 0..4 {
+    own = counts.filter(count => count.home == home).map(count => Int(count.admissions))
+    listed = totals.filter(total => total.of == home).map(total => total.admissions)
+    expect listed == if own.is_empty() { [] } else { [own.sum()] }
+  }
+}
