@@ -1,6 +1,6 @@
 // Merges neighboring towns into regions, until each treats enough of its own residents.
 import ./flows { Flow, Percent, balances, misses }
-import ./partition { Border, Partition }
+import ./partition { Border, Partition, region_count }
 import ./ties { Ties }
 
 // `most_towns` is the most that one region may have.
@@ -10,7 +10,23 @@ pub data Goal { target: Percent, most_towns: Size }
 // region `sent` of its residents' admissions, which numbered `residents`.
 pub data Merge { joining: Size, joined: Size, sent: Int, residents: Int }
 
-pub data Merging { merges: List<Merge>, outcome: Partition }
+// The replay is of the real merging: its merges, each across a border, lead to the outcome.
+pub type Merging { pub readonly merges: List<Merge>, pub readonly outcome: Partition }
+  claim @outcome.region_of == regions_after(@outcome.region_of.size, @merges)
+  claim every merge in @merges { @outcome.touch(merge.joining, merge.joined) }
+
+// Each town's region after these merges, if every town starts alone.
+pub spec fn regions_after(town_count: Size, merges: [Merge]) -> [Size] {
+  claim result.size == town_count
+
+  last = merges.last() else return range_list(0, town_count).map(town => Size(town))
+  before = regions_after(town_count, merges[..merges.size - 1])
+  before.map(region => if before.get(last.joining) == region {
+    before.get(last.joined) else region
+  } else {
+    region
+  })
+}
 
 // A region may join the one next door if it misses the target, and the two aren't too large
 // together.
@@ -29,7 +45,13 @@ spec fn may_join(
       <= goal.most_towns
 }
 
-spec fn is_settled(partition: Partition, flows: [Flow], goal: Goal) -> Bool {
+pub spec fn are_all_allowed(merges: [Merge], town_count: Size, flows: [Flow], goal: Goal) -> Bool {
+  every step, merge in merges {
+    may_join(regions_after(town_count, merges[..step]), flows, goal, merge.joining, merge.joined)
+  }
+}
+
+pub spec fn is_settled(partition: Partition, flows: [Flow], goal: Goal) -> Bool {
   every border in partition.borders {
     not may_join(partition.region_of, flows, goal, border.a, border.b)
       and not may_join(partition.region_of, flows, goal, border.b, border.a)
@@ -46,10 +68,29 @@ pub fn merge_towns(town_count: Size, borders: [Border], flows: [Flow], goal: Goa
     result.outcome.region_of.count(other => other == region) <= max(goal.most_towns, 1)
   }
 
+  // Nothing is merged but what has to be. A region that meets the target is never made to join.
+  claim are_all_allowed(result.merges, town_count, flows, goal)
+
+  // Towns that all treat enough of their own are left as they are.
+  claim if every town in 0..town_count {
+    not misses(regions_after(town_count, []), flows, town, goal.target)
+  } {
+    result.merges.is_empty()
+  }
+
+  // Each merge leaves one region fewer, so the merging ends.
+  claim region_count(result.outcome.region_of) == town_count - result.merges.size
+  claim terminates
+
   var partition = Partition(town_count, borders)
   var ties = Ties(town_count, flows)
   var merges = List<Merge>()
   loop {
+    invariant partition.region_of == regions_after(town_count, merges)
+    invariant are_all_allowed(merges, town_count, flows, goal)
+    invariant region_count(partition.region_of) == town_count - merges.size
+    decreases region_count(partition.region_of)
+
     merge = next_merge(partition, flows, ties, goal)
       else return Merging { merges, outcome: partition }
     ties.merge(partition.region_of[merge.joining], partition.region_of[merge.joined])
@@ -97,10 +138,19 @@ fn Merge.share(self) -> F64 { F64(@sent) / F64(max(@residents, 1)) }
 
 // Returns the regions as they stood after the first few merges.
 pub fn Merging.after(self, steps: Size) -> Partition {
+  claim result.borders == @outcome.borders
+  claim result.region_of
+    == regions_after(@outcome.region_of.size, @merges[..min(steps, @merges.size)])
+
   if steps >= @merges.size { return @outcome }
   var partition = Partition(@outcome.region_of.size, @outcome.borders)
 
   // allow(slow-guard): A state has only a few hundred borders to look through.
-  for merge in @merges[..steps] { partition.join(merge.joining, merge.joined) }
+  for step, merge in @merges[..steps] {
+    invariant partition.region_of == regions_after(@outcome.region_of.size, @merges[..step])
+
+    partition.join(merge.joining, merge.joined)
+  }
+
   partition
 }

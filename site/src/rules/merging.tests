@@ -84,3 +84,48 @@ fn tally(flows: [Flow], region_of: [Size], from: Size, to: Size) -> (Int, Int) {
   sent = residents.filter(flow => region_of[flow.hospital] == region_of[to])
   (sent.sum(flow => Int(flow.admissions)), residents.sum(flow => Int(flow.admissions)))
 }
+
+type Few = Size where it < 4
+
+// Counts this small often tie, and often leave a town with no admissions.
+test "the merges are those of a slow model, with ties and a size limit" (
+  pairs: List<(Town, Town)>,
+  rows: List<(Town, Town, Few)>,
+  target: Percent,
+  most_towns: Town,
+) {
+  flows = rows.map(((home, hospital, count)) => Flow { home, hospital, admissions: count })
+  goal = Goal { target, most_towns: most_towns + 1 }
+  merging = merge_towns(7, pairs.map(((a, b)) => Border { a, b }), flows, goal)
+  var region_of = List.filled_by(7, town => Size(town))
+  for step, merge in merging.merges {
+    expect merging.after(step).region_of == region_of
+    expect model_merge(pairs, flows, region_of, goal) == merge
+    (leaving, staying) = (region_of[merge.joining], region_of[merge.joined])
+    region_of = region_of.map(region => if region == leaving { staying } else { region })
+  }
+
+  expect model_merge(pairs, flows, region_of, goal) is none
+  expect merging.outcome.region_of == region_of and merging.after(99).region_of == region_of
+}
+
+// The next merge as README.md tells it, with everything counted afresh and shares compared exactly.
+fn model_merge(pairs: [(Town, Town)], flows: [Flow], region_of: [Size], goal: Goal) -> Merge? {
+  var best: Merge? = none, best_returning = 0
+  for (joining, joined) in pairs.flat_map(((a, b)) => [(a, b), (b, a)]) {
+    (kept, residents) = tally(flows, region_of, joining, joining)
+    size = region_of.count(region => region == region_of[joining] or region == region_of[joined])
+    if region_of[joining] == region_of[joined] or size > goal.most_towns { continue }
+    if residents > 0 and 100 * kept >= goal.target * residents { continue }
+    sent = tally(flows, region_of, joining, joined).0
+    returning = tally(flows, region_of, joined, joining).0
+    if best is some(rival) {
+      lead = sent * max(rival.residents, 1) - rival.sent * max(residents, 1)
+      if lead < 0 or (lead == 0 and returning <= best_returning) { continue }
+    }
+
+    (best, best_returning) = (Merge { joining, joined, sent, residents }, returning)
+  }
+
+  best
+}

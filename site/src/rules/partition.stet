@@ -28,11 +28,16 @@ pub type Partition { pub readonly borders: List<Border>, pub readonly region_of:
     }
   }
 
+pub spec fn region_count(region_of: [Size]) -> Int {
+  range_list(0, region_of.size).count(town => region_of[town] == town)
+}
+
 // Every town starts as a region of its own.
 pub fn Partition.new(town_count: Size, borders: [Border]) -> Partition {
   require every border in borders { border.a < town_count and border.b < town_count }
   claim result.borders == borders and result.region_of.size == town_count
   claim every town in 0..town_count { result.region_of[town] == town }
+  claim region_count(result.region_of) == town_count
 
   Partition { borders, region_of: List.filled_by(town_count, town => town) }
 }
@@ -48,16 +53,32 @@ pub fn Partition.join(edit self, joining: Size, joined: Size) {
       == if was == (old @region_of)[joining] { (old @region_of)[joined] } else { was }
   }
 
+  claim region_count(@region_of)
+    == region_count(old @region_of) - Int((old @region_of)[joining] != (old @region_of)[joined])
+
   (leaving, staying) = (@region_of[joining], @region_of[joined])
+  spec before = @region_of
   @region_of = @region_of.map(region => if region == leaving { staying } else { region })
+  proof count_differs_at(
+    range_list(0, before.size),
+    leaving,
+    town => before[town] == town,
+    town => @region_of[town] == town,
+  )
 }
 
 pub fn Partition.touch(self, a: Size, b: Size) -> Bool {
+  claim result == any border in @borders {
+    (border.a == a and border.b == b) or (border.a == b and border.b == a)
+  }
+
   @borders.any(border => border == Border { a, b } or border == Border { a: b, b: a })
 }
 
 pub fn Partition.regions(self) -> List<Size> {
   claim result == range_list(0, @region_of.size).filter(town => @region_of[town] == town)
+
+  claim result.size == region_count(@region_of)
 
   // Every town's region is listed, just once, and no region is empty.
   claim every region in @region_of { result.has(region) }
