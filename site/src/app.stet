@@ -38,7 +38,7 @@ view Page(
   live comparison = Comparison(@shown_year, @target, @study, @merging)
   live selection = towns
     .find_where(it => it.name == @town)
-    .map(number => Selection(number, @lens, @comparison.by(@scheme), @study))
+    .map(number => Selection(number, @lens, @comparison, @scheme))
 
   task clear_spotlight {
     restart on @selection

@@ -3,9 +3,9 @@ import ./drawing/colors { colors_of }
 import ./made_up/official
 import ./made_up/state { borders, towns }
 import ./rules/flows { Percent }
-import ./rules/merging { Goal, Merging, merge_towns }
+import ./rules/merging { Goal, Merging, are_all_allowed, is_settled, merge_towns }
 import ./rules/partition { Partition }
-import ./rules/regions { Regions, describe }
+import ./rules/regions { Regions, describe, tells_of }
 import ./rules/study { Study }
 
 pub table Scheme | label: Str {
@@ -24,10 +24,17 @@ const town_names: List<Text> = towns.map(town => town.name)
 const official_names: List<Text> = official.assigned.map(region => region.label)
 
 pub fn merge(study: Study, goal: Goal) -> Merging {
+  claim result.outcome.borders == borders and result.outcome.region_of.size == towns.size
+  claim are_all_allowed(result.merges, towns.size, study.flows, goal)
+  claim is_settled(result.outcome, study.flows, goal)
+
   merge_towns(towns.size, borders, study.flows, goal)
 }
 
 pub fn as_traveled(partition: Partition, study: Study, target: Percent) -> Division {
+  claim result.scheme == :traveled and result.regions.partition == partition
+  claim tells_of(result.regions, study, target)
+
   regions = describe(partition, towns, town_names, study, target)
   Division { scheme: :traveled, colors: colors_of(regions), regions }
 }
@@ -41,15 +48,22 @@ fn as_official(study: Study, target: Percent) -> Division {
 pub fn Division.paint(self, town: Size) -> Int { @colors[town] else -1 }
 
 // Both maps, for one kind of care in one year.
-pub data Comparison {
-  year: Int,
-  target: Percent,
-  study: Study,
-  traveled: Division,
-  official: Division,
+pub type Comparison {
+  pub readonly year: Int,
+  pub readonly target: Percent,
+  pub readonly study: Study,
+  pub readonly traveled: Division,
+  pub readonly official: Division,
 }
+  // The two maps are judged by the same counts and the same target.
+  claim @traveled.scheme == :traveled and tells_of(@traveled.regions, @study, @target)
+  claim @official.scheme == :official and tells_of(@official.regions, @study, @target)
 
 pub fn Comparison.new(year: Int, target: Percent, study: Study, merging: Merging) -> Comparison {
+  claim result.year == year and result.target == target and result.study == study
+  claim result.traveled.regions.partition == merging.outcome
+  claim result.official.regions.partition == official.regions
+
   Comparison {
     year,
     target,
@@ -60,6 +74,8 @@ pub fn Comparison.new(year: Int, target: Percent, study: Study, merging: Merging
 }
 
 pub fn Comparison.by(self, scheme: Scheme) -> read Division {
+  claim result.scheme == scheme and (result == @official or result == @traveled)
+
   if scheme == :official { @official } else { @traveled }
 }
 

@@ -49,12 +49,32 @@ pub proof fn each_town_is_listed_once(regions: Regions, town: Size) {
   claim regions.all.count(region => region.towns.has(town)) == 1
 }
 
+// A region's bypasses are those of its own residents, wherever they were treated.
 pub spec fn bypassing_from(bypasses: [Bypass], region_of: [Size], region: Int) -> Int {
   bypasses.sum(bypass => if region_of.get(bypass.trip.home) == region {
     bypass.trip.admissions
   } else {
     0
   })
+}
+
+// Whether a map's figures and marks are those of this study and this target.
+pub spec fn tells_of(regions: Regions, study: Study, target: Percent) -> Bool {
+  region_of = regions.partition.region_of
+
+  // No admission is lost or counted twice.
+  regions.all.sum(region => region.balance.kept) + regions.all.sum(region => region.balance.sent)
+      == study.counts.sum(count => count.admissions)
+    and every region in regions.all {
+      region.balance.kept == counted(study.counts, region_of, region.id, :kept)
+        and region.balance.sent == counted(study.counts, region_of, region.id, :sent)
+        and region.balance.received == counted(study.counts, region_of, region.id, :received)
+        and region.bed_days.kept == days_counted(study.counts, region_of, region.id, :kept)
+        and region.bed_days.sent == days_counted(study.counts, region_of, region.id, :sent)
+        and region.bed_days.received == days_counted(study.counts, region_of, region.id, :received)
+        and region.bypassing == bypassing_from(study.bypasses, region_of, region.id)
+        and region.is_short == misses(region_of, study.flows, region.id, target)
+    }
 }
 
 // A region is called what `names` has for its hub.
@@ -65,37 +85,7 @@ pub fn describe(
   study: Study,
   target: Percent,
 ) -> Regions {
-  claim result.partition == partition
-
-  // No admission is lost or counted twice.
-  claim result.all.sum(region => region.balance.kept)
-      + result.all.sum(region => region.balance.sent)
-    == study.counts.sum(count => count.admissions)
-
-  // A region has its own admissions.
-  claim every region in result.all {
-    region.balance.kept == counted(study.counts, partition.region_of, region.id, :kept)
-      and region.balance.sent == counted(study.counts, partition.region_of, region.id, :sent)
-      and region.balance.received
-        == counted(study.counts, partition.region_of, region.id, :received)
-  }
-
-  claim every region in result.all {
-    region.bed_days.kept == days_counted(study.counts, partition.region_of, region.id, :kept)
-      and region.bed_days.sent == days_counted(study.counts, partition.region_of, region.id, :sent)
-      and region.bed_days.received
-        == days_counted(study.counts, partition.region_of, region.id, :received)
-  }
-
-  // A region's bypasses are those of its own residents, wherever they were treated.
-  claim every region in result.all {
-    region.bypassing == bypassing_from(study.bypasses, partition.region_of, region.id)
-  }
-
-  // A region is marked exactly when it misses the target.
-  claim every region in result.all {
-    region.is_short == misses(partition.region_of, study.flows, region.id, target)
-  }
+  claim result.partition == partition and tells_of(result, study, target)
 
   standing = balances(study.flows, partition.region_of)
   bed_days = balances(study.bed_days, partition.region_of)

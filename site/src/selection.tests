@@ -1,0 +1,34 @@
+import ./made_up/admissions
+import ./made_up/state { towns }
+import ./rules/care { Care }
+import ./rules/merging { Goal }
+
+// The claims say nothing of a call that panics, and this measures without `km_to`.
+test "on the made-up counts, every region can be selected, and its detours name the nearest hospital" {
+  study = Study(towns, admissions.counts_in(2026), Care { urgency: :elective })
+  both = Comparison(2026, 80, study, atlas.merge(study, Goal { target: 80, most_towns: 15 }))
+  for scheme in Scheme.all {
+    var listed = 0
+    for region in both.by(scheme).regions.all {
+      for lens in Lens.all {
+        expect Selection(region.hub, lens, both, scheme).region == region
+      }
+
+      for detour in Selection(region.hub, :bypasses, both, scheme).detours {
+        offering =
+          List.filled_by(towns.size, it => it).filter(it => towns[it].offers.has(detour.specialty))
+        expect offering.has(detour.nearer)
+        expect offering.map(it => km(detour.home, it)).min() == km(detour.home, detour.nearer)
+        expect km(detour.home, detour.nearer) < km(detour.home, detour.hospital)
+        listed += detour.admissions
+      }
+    }
+
+    expect listed == study.bypassing() and listed > 0
+  }
+}
+
+fn km(from: Int, to: Int) -> Int {
+  (across, down) = (Int(towns[from].x) - towns[to].x, Int(towns[from].y) - towns[to].y)
+  ((4 * (across * across + down * down)).isqrt() + 1) / 2
+}
