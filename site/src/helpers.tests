@@ -1,5 +1,6 @@
 import test_tabs { BrowserTab, css, open_tab }
 import ./made_up/official { OfficialRegion, assigned }
+import ./made_up/state { towns }
 
 pub const header = "year,home,hospital,specialty,urgency,admissions\n"
 
@@ -49,4 +50,8 @@ pub fn click_town(tab: BrowserTab, town: Str) { tab.click(css(`.map [data-town="
 
 pub fn towns_in(region: OfficialRegion) -> List<Int> {
   List.filled_by(assigned.size, town => town).filter(town => assigned[town] == region)
+}
+
+pub fn number_of(name: Str) -> Size {
+  towns.find_where(town => town.name == name) else panic("no town has that name")
 }

@@ -1,6 +1,8 @@
 import test_tabs { css, open_tab, wait }
 import ./app
-import ./helpers { attributes, open_small_year, region_of }
+import ./drawing/arcs { Arc }
+import ./helpers { attributes, number_of, open_small_year, region_of }
+import ./rules/flows { Flow }
 
 with test_tabs
 
@@ -51,4 +53,33 @@ test "the specialty buttons count the regions for the chosen urgency" {
   tab.click("Emergency")
   expect tab.texts(css(".specialty small"))
     == ["1 region"] + List<Text>.filled(6, "No admissions") + ["1 region"]
+}
+
+test "the target decides the merging, on the map and on the buttons" {
+  // Santa Iolanda's region keeps 85.9% of its own.
+  tab = open_small_year()
+  tab.type("Target", "85")
+  expect region_of(tab, "Jacitinã") == "Santa Iolanda"
+  expect tab.texts(css(".specialty[aria-pressed=true] small")) == ["2 regions"]
+  tab.type("Target", "86")
+  expect tab.texts(css(".map .labels text")) == ["Porto Araçá100%"]
+  expect tab.texts(css(".specialty[aria-pressed=true] small")) == ["1 region"]
+}
+
+test "regions grow to the size limit and no further, and the buttons mark them by the chosen target" {
+  tab = open_small_year("/?limit=5&target=90")
+  regions = attributes(tab, ".map .town", "data-region")
+  expect regions.map(region => regions.count(other => other == region)).max() == 5
+
+  // Only Porto Araçá's region treats 90% of its own.
+  short = Set.of(regions).size - 1
+  expect tab.count(css(".map .short")) == short
+  expect tab.texts(css(".specialty[aria-pressed=true] .missed")) == ["▼ {short}"]
+}
+
+test "a trip is as wide as its admissions, against the largest between two towns" {
+  tab = open_small_year()
+  (home, hospital) = (number_of("Ibinhama"), number_of("Porto Araçá"))
+  arc = Arc { flow: Flow { home, hospital, admissions: 150 }, width: 12.0 * 150.0 / 219.0 }
+  expect tab.attribute(css(`.flows [data-trip="Ibinhama → Porto Araçá"]`), "d") == arc.path(1.0)
 }

@@ -76,3 +76,19 @@ test "care that nobody was admitted for says so" {
   tab.click("Pediatrics")
   expect tab.texts(css(".panel h2")) == ["There are no admissions of this kind."]
 }
+
+test "the ribbons and the small maps mark the regions that miss the target" {
+  tab = open_small_year()
+  short = OfficialRegion.all
+    .filter(it => it != :metropolitan and it != :agreste)
+    .map(it => Text(it.label))
+    .sorted()
+  expect attributes(tab, ".small-official .short", "data-region") == short
+  expect tab.count(css(".small-traveled .short")) == 0
+  expect tab.texts(css(".post.missed text")).sorted() == short.map(name => "▼ {name}")
+}
+
+test "a region that treats nobody has no main hospital to be outside of" {
+  expect open_small_year("/?specialty=pediatrics")
+    .has_text(css(".strays"), "For 0 of the 125 towns")
+}

@@ -1,6 +1,8 @@
 import test_tabs { css, open_tab }
 import ./app
+import ./drawing/shapes { outline }
 import ./helpers { attributes, click_town, open_small_year, towns_in }
+import ./made_up/official { assigned }
 import ./made_up/state { towns }
 
 with test_tabs
@@ -119,4 +121,17 @@ test "a town is found without its accents, and pinned on the map" {
   expect tab.is_visible("No matches")
   tab.press("escape")
   expect tab.texts(css(".panel h2")) == ["Chapada"]
+}
+
+test "an official region isn't said to be held back by the size limit" {
+  tab = open_small_year("/?scheme=official&town=Jacitinã&limit=5")
+  expect tab.texts(css(".standing p")) == ["It treats 13% of its own: 40 of 300 admissions."]
+}
+
+test "the map outlines the selected region, and fades every town outside it" {
+  tab = open_small_year("/?scheme=official&town=Jacitinã")
+  expect attributes(tab, ".map .town:not(.faded)", "data-town")
+    == towns_in(:chapada).map(town => towns[town].name).sorted()
+  inside = assigned.map(region => if region == :chapada { Size(1) } else { 0 })
+  expect tab.attribute(css(".map .selected"), "d") == outline(inside, 1)
 }

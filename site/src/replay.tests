@@ -55,3 +55,18 @@ test "another choice, the other map or a selection ends it" {
     expect tab.count(css(".selected")) == 1 and tab.is_visible("Replay the merging")
   }
 }
+
+test "the replay marks regions by the chosen target, and calls them by their names at the time" {
+  tab = open_small_year("/?target=90")
+  tab.type("Merges made", "0")
+
+  // Santa Iolanda keeps 85.7% alone, so now only Porto Araçá meets the target.
+  expect tab.count(css(".map .short")) == 124
+
+  // The two cities don't touch, so their regions meet at a border between smaller towns.
+  tab.type("Merges made", "96")
+  expect region_of(tab, "Santa Iolanda") == "Santa Iolanda"
+  tab.type("Merges made", "97")
+  expect region_of(tab, "Santa Iolanda") == "Porto Araçá"
+  expect caption(tab) == "Santa Iolanda joins Porto Araçá, which treats 14% of its patients."
+}

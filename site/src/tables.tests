@@ -1,6 +1,6 @@
-import test_tabs { BrowserTab, css, wait }
+import test_tabs { BrowserTab, css, open_tab, wait }
 import ./app
-import ./helpers { open_small_year, towns_in }
+import ./helpers { header, open_file, open_small_year, towns_in }
 import ./made_up/state { towns }
 
 with test_tabs
@@ -67,4 +67,31 @@ test "the table of bypasses has the state's, or else the selected region's" {
   // Escape in the search field is for the field, and keeps the selection.
   tab.press_in(css(".tables input[type=search]"), "escape")
   expect tab.is_visible("Trips by residents of the Santa Iolanda region.")
+}
+
+test "a row of the traveled regions leads to the traveled map" {
+  tab = open_small_year("/?scheme=official&sheet=traveled")
+  tab.click(css(".tables td button", text: "Santa Iolanda"))
+  expect tab.texts(css(".panel h2")) == ["Santa Iolanda"] and tab.count(css(".map.traveled")) == 1
+}
+
+test "the state's table of bypasses reaches the first town and the last, with a row for each specialty" {
+  (first, last) = (towns[0].name, towns[towns.size - 1].name)
+  tab = open_tab("/?sheet=bypasses")
+  open_file(
+    tab,
+    "ends.csv",
+    header + """
+      2026,{first},Barra do Jatobá,general,urgent,4
+      2026,{last},Barra do Jatobá,general,urgent,3
+      2026,{last},Porto Araçá,general,urgent,2
+      2026,{last},Porto Araçá,obstetrics,urgent,1
+      """,
+  )
+  expect List.filled_by(4, row => cells(tab, row + 1)[..4].join(", ")) == [
+    "{first}, Barra do Jatobá, General medicine, 4",
+    "{last}, Barra do Jatobá, General medicine, 3",
+    "{last}, Porto Araçá, General medicine, 2",
+    "{last}, Porto Araçá, Obstetrics, 1",
+  ]
 }

@@ -59,3 +59,24 @@ test "a study leaves out the other specialties and urgencies, for every figure" 
   expect study.admissions() == 34 and study.bypassing() == 4
   expect study.bed_days.sum(flow => flow.admissions) == 170
 }
+
+test "a region is named for the town that treats the most, counting everyone who comes" {
+  visits = [(0, 0, 3), (2, 0, 3), (1, 1, 5)].map(((home, hospital, admissions)) => Count {
+    home,
+    hospital,
+    specialty: :general,
+    urgency: :urgent,
+    admissions,
+  })
+
+  var partition = Partition(3, [Border { a: 0, b: 1 }])
+  partition.join(0, 1)
+  regions =
+    describe(partition, towns, towns.map(town => town.name), Study(towns, visits, Care {}), 70)
+  expect regions.of(1).name == "West"
+}
+
+test "a region treats someone even if they all come from elsewhere" {
+  region = two_regions(Care { specialty: :cardiology }).of(2)
+  expect region.balance == Balance { received: 3 } and region.treats_anyone()
+}
