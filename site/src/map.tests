@@ -79,7 +79,8 @@ test "regions grow to the size limit and no further, and the buttons mark them b
 
 test "a trip is as wide as its admissions, against the largest between two towns" {
   tab = open_small_year()
-  (home, hospital) = (number_of("Ibinhama"), number_of("Porto Araçá"))
-  arc = Arc { flow: Flow { home, hospital, admissions: 150 }, width: 12.0 * 150.0 / 219.0 }
-  expect tab.attribute(css(`.flows [data-trip="Ibinhama → Porto Araçá"]`), "d") == arc.path(1.0)
+  (home, hospital) = (number_of("Santa Iolanda"), number_of("Porto Araçá"))
+  arc = Arc { flow: Flow { home, hospital, admissions: 100 }, width: 12.0 * 100.0 / 219.0 }
+  expect tab.attribute(css(`.flows [data-trip="Santa Iolanda → Porto Araçá"]`), "d")
+    == arc.path(1.0)
 }

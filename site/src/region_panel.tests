@@ -2,7 +2,7 @@ import test_tabs { css, open_tab }
 import ./app
 import ./drawing/shapes { outline }
 import ./helpers { attributes, click_town, open_small_year, towns_in }
-import ./made_up/official { assigned }
+import ./made_up/official { OfficialRegion, assigned }
 import ./made_up/state { towns }
 
 with test_tabs
@@ -129,9 +129,15 @@ test "an official region isn't said to be held back by the size limit" {
 }
 
 test "the map outlines the selected region, and fades every town outside it" {
-  tab = open_small_year("/?scheme=official&town=Jacitinã")
-  expect attributes(tab, ".map .town:not(.faded)", "data-town")
-    == towns_in(:chapada).map(town => towns[town].name).sorted()
-  inside = assigned.map(region => if region == :chapada { Size(1) } else { 0 })
-  expect tab.attribute(css(".map .selected"), "d") == outline(inside, 1)
+  tab = open_small_year("/?scheme=official")
+  for (name, region) in [
+    ("Jacitinã", OfficialRegion.chapada),
+    ("Ibinhama", OfficialRegion.metropolitan),
+  ] {
+    click_town(tab, name)
+    expect attributes(tab, ".map .town:not(.faded)", "data-town")
+      == towns_in(region).map(town => towns[town].name).sorted()
+    inside = assigned.map(other => if other == region { Size(1) } else { 0 })
+    expect tab.attribute(css(".map .selected"), "d") == outline(inside, 1)
+  }
 }
