@@ -20,18 +20,23 @@ The choices are kept in the address, so a view can be sent as a link. An opened 
 
 ## The rules, and what's proved
 
-These are proved for any towns, borders and counts, whenever the code returns an answer. They're in site/src/rules.
+These are proved for any towns, borders and counts, whenever the code returns an answer. That it doesn't panic instead is only tested. The claims are in site/src/rules, where whole_way.stet joins them from a year's counts to a region's figures, and in atlas.stet, selection.stet and made_up/state.stet.
 
-- **Every town is in exactly one region, and every region is connected** by the borders that it's given. That covers the official map, the traveled one and each step of the replay. Finding the borders from the towns' shapes is only tested.
-- **Admissions sent out equal admissions received** across the state, and none is lost or counted twice. Each region's kept, sent and received admissions are the sums of the right trips, for the chosen specialty and urgency.
-- **A trip counts as a bypass exactly when a nearer hospital offers its specialty,** and the hospital that's named is such a one. Nobody who's treated in their own town counts. Measuring the distance is only tested.
+- **Every town is in exactly one region, and every region is connected** by the borders that it's given. The list of regions has each one once, none is empty, and each town is under just one. That covers the official map, the traveled one and each step of the replay.
+- **Towns are neighbors exactly when their shapes share a side of at least 5 km.** Making the shapes and measuring a side are only tested, against lengths that are worked out another way for every pair of towns.
+- **Admissions sent out equal admissions received** in the totals under each list of regions, and none is lost or counted twice. Each region's kept, sent and received admissions, and their bed days, are the sums of the right counts of the year, for the chosen specialty and urgency. Both maps are judged by the same counts and target.
+- **A trip counts as a bypass exactly when a nearer hospital offers its specialty,** and no hospital that offers it is nearer than the one that's named. Distances are right to the nearest kilometer. Nobody who's treated in their own town counts. The state's total of bypasses and each region's are the sums of just those trips.
+- **A selected region's lists have just its own trips,** whether imported, sent away or bypassing, and add up to the figures above them. The list of bypasses has one row for each route and specialty, with all of its admissions, and the largest first. The breakdowns by partner, kind of care and route add up too, and repeat no row, but which row an admission goes in is only tested.
 - **A region is marked exactly when it misses the target.** Its percentage is rounded down, so it reaches the target only if the region does.
-- **Merging stops only when it has to.** A region is left below the target only if it has no neighbor that it could join within the size limit, and no region exceeds that limit. A region that meets the target is never the one that's made to join.
+- **Merging goes on only while a region misses the target, and it ends.** At every step the region that joins is one that misses it, though the one that it joins may not be. A region is left below the target only if it has no neighbor that it could join within the size limit, and no region exceeds that limit.
+- **The replay is the real merging.** Each step has the regions that the merges so far give, and the last has the traveled map's.
 
 These are only tested:
 
-- Which merge comes first, and that the merging ends.
-- The totals and breakdowns that are built on the proved figures: the state's totals, the amounts by partner and specialty, each region's count of bypasses, the beds and the ribbons.
+- Which merge comes first, and the share that the replay gives for it. Both are compared with a slow model, with ties and a size limit.
+- That the page hands the rules the chosen year, care, target and size limit, and the right towns for its table of bypasses. No proof covers a view.
+- That the official map has the state's towns and borders, and groups the towns as they're assigned.
+- A region's name, main hospital and population, the count of regions below the target, turning bed days into beds, the overlaps and the ribbons.
 - Reading and writing CSV, and the made-up state and counts.
 - All that the page draws and does. Its tests open a year of ten rows, and compare the figures, lists, marks and flows with answers that were worked out by hand.
 

@@ -68,7 +68,7 @@ pub fn merge_towns(town_count: Size, borders: [Border], flows: [Flow], goal: Goa
     result.outcome.region_of.count(other => other == region) <= max(goal.most_towns, 1)
   }
 
-  // Nothing is merged but what has to be. A region that meets the target is never made to join.
+  // At every step, the region that's made to join is one that misses the target.
   claim are_all_allowed(result.merges, town_count, flows, goal)
 
   // Towns that all treat enough of their own are left as they are.
