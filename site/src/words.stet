@@ -59,6 +59,9 @@ pub fn about_town(town: Town, region: Region) -> Text {
 pub fn merge(step: Merge, before: Regions) -> Text {
   joins = "{before.of(step.joining).name} joins {before.of(step.joined).name}"
   if step.residents == 0 { return "{joins}, having no admissions of its own." }
-  if step.sent == 0 { return "{joins}, though its patients go farther." }
+  if step.sent == 0 {
+    return "{joins}, as no neighbor that it could join treats its patients."
+  }
+
   "{joins}, which treats {share(step.sent, step.residents)} of its patients."
 }
