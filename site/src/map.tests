@@ -84,3 +84,16 @@ test "a trip is as wide as its admissions, against the largest between two towns
   expect tab.attribute(css(`.flows [data-trip="Santa Iolanda → Porto Araçá"]`), "d")
     == arc.path(1.0)
 }
+
+test "a town is named even if its own region's label has been left out" {
+  // Caripoema is a region by itself here, and its neighbors' labels leave no room for its own.
+  tab = open_tab("/?specialty=general&town=Caripoema")
+  tab.resize(1440, 900)
+  expect tab.texts(css(".pin")) == ["Caripoema"]
+
+  // Before any merge, every town is a region, and those with no hospital get no label.
+  tab.type("Merges made", "0")
+  tab.click("Zoom in")
+  wait(1s)
+  expect tab.texts(css(".town-names text")).has("Jacitinã")
+}
