@@ -1,7 +1,8 @@
-import test_tabs { css, open_tab, wait }
+import test_tabs { BrowserTab, css, open_tab, role, wait }
 import ./app
 import ./drawing/arcs { Arc }
 import ./helpers { attributes, number_of, open_small_year, region_of }
+import ./made_up/state { towns }
 import ./rules/flows { Flow }
 
 with test_tabs
@@ -96,4 +97,35 @@ test "a town is named even if its own region's label has been left out" {
   tab.click("Zoom in")
   wait(1s)
   expect tab.texts(css(".town-names text")).has("Jacitinã")
+}
+
+// Every town that the map names, whether by a region's label, beside its seat or over the pin.
+fn named_towns(tab: BrowserTab) -> List<Text> {
+  tab.texts(css(".map.traveled .labels tspan:first-child, .town-names text, .pin text")).sorted()
+}
+
+test "zoomed in, the map names every town once, however it's divided" {
+  tab = open_tab(each("/?specialty=general", "/?specialty=oncology&limit=5&town=Umburana"))
+  tab.resize(1440, 900)
+  tab.click("Zoom in")
+  wait(1s)
+  everyone = towns.map(town => town.name).sorted()
+  expect named_towns(tab) == everyone
+  for step in [0, 40, 80] {
+    tab.type("Merges made", "{step}")
+    expect named_towns(tab) == everyone
+  }
+
+  tab.click("Official")
+  expect named_towns(tab) == everyone
+}
+
+test "zoomed out, the pinned town is named once, whichever region it leads" {
+  set_time_limit(2m)
+  tab = open_tab("/?specialty=general&limit=5")
+  for hub in tab.texts(css(".list-traveled .name")) {
+    tab.type("Find a town", hub)
+    tab.click(role(:option, hub))
+    expect named_towns(tab).count(name => name == hub) == 1
+  }
 }
