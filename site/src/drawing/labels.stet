@@ -1,5 +1,5 @@
 // Where the regions' names go on the map.
-import ../atlas { Division }
+import ../atlas { Division, Scheme }
 import ../made_up/plane { Point }
 import ../made_up/settlements { seat_of }
 import ../made_up/state { towns }
@@ -34,6 +34,12 @@ pub fn labels_of(division: Division, size: F64) -> List<Label> {
   }
 
   labels
+}
+
+// Returns the towns that these labels name. A traveled region's is beside its hub, and has its
+// name.
+pub fn towns_named_by(labels: [Label], scheme: Scheme) -> List<Size> {
+  if scheme == :traveled { labels.map(label => label.region.hub) } else { [] }
 }
 
 fn middle_of(region: Region) -> Point {

@@ -1,6 +1,6 @@
 // The layers of a map that show its regions.
 import ../atlas { Division }
-import ../drawing/labels { labels_of }
+import ../drawing/labels { Label }
 import ../drawing/shapes
 import ../made_up/state { towns }
 import ../selection { Selection }
@@ -39,9 +39,9 @@ pub view Land(division: Division, selection: Selection?, on.select: Size) {
   </g>
 }
 
-pub view Labels(division: Division, size: F64) {
+pub view Labels(labels: List<Label>, size: F64) {
   <g class="labels">
-    for label in labels_of(division, size) key label.region.id {
+    for label in labels key label.region.id {
       <text
         transform="translate({label.at.x} {label.at.y}) scale({size})"
         class.missed={label.region.is_short}
@@ -71,11 +71,10 @@ pub view Hatching() {
   </defs>
 }
 
-// Names every town but the hubs of traveled regions, whose labels name them already.
-pub view TownNames(division: Division, size: F64) {
+pub view TownNames(already_named: List<Size>, size: F64) {
   <g class="town-names">
     for number, town in towns key number {
-      if division.scheme == :official or division.regions.of(number).hub != number {
+      if already_named.all(other => other != number) {
         <text
           transform="translate({town.x} {town.y}) scale({size})"
           y={if town.has_hospital() { 18 } else { 13 }}

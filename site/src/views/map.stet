@@ -2,6 +2,7 @@
 import browser
 import extra/zoomable { Zoom, Zoomable }
 import ../atlas { Division }
+import ../drawing/labels { labels_of, towns_named_by }
 import ../drawing/shapes
 import ../made_up/state { towns }
 import ../rules/study { Study }
@@ -38,6 +39,8 @@ pub view StateMap(
   // On a small map the words shrink a little, so that they leave some of it in sight.
   live pixel = min(@km_per_pixel, 1.7) / @zoom.scale
   live has_room_for_names = @pixel < 0.55
+  live labels = labels_of(division, @pixel)
+  live labeled_towns = towns_named_by(@labels, division.scheme)
 
   <div class="frame" on.mount={watch_size(element)}>
     <Zoomable label="Map, {division.scheme.label}" zoom={edit @zoom} most={4.0} fills={true}>
@@ -58,15 +61,14 @@ pub view StateMap(
           <Flows division={division} study={study} zoom={@zoom.scale}/>
         }
         <Hospitals study={study} selection={selection} zoom={@zoom.scale}/>
-        if @has_room_for_names { <TownNames division={division} size={@pixel}/> }
-        <Labels division={division} size={@pixel}/>
+        if @has_room_for_names {
+          <TownNames already_named={@labeled_towns} size={@pixel}/>
+        }
+        <Labels labels={@labels} size={@pixel}/>
         if selection is some(chosen) {
           <Pin
             town={chosen.town}
-            is_named={
-              not @has_room_for_names
-                and (chosen.town != chosen.region.hub or division.scheme == :official)
-            }
+            is_named={not @has_room_for_names and not @labeled_towns.has(chosen.town)}
             pixel={@pixel}
           />
           <g class="{chosen.lens.name}"><Spotlight pixel={@pixel}/></g>
@@ -80,7 +82,7 @@ pub view StateMap(
   </div>
 }
 
-// Marks the town that the selection follows. A traveled region's hub is already named by its label.
+// Marks the town that the selection follows.
 view Pin(town: Size, is_named: Bool, pixel: F64) {
   <g class="pin" transform="translate({towns[town].x} {towns[town].y}) scale({pixel})">
     <path d="M0 0C-2 -5 -6 -8 -6 -13A6 6 0 1 1 6 -13C6 -8 2 -5 0 0Z"/>

@@ -1,10 +1,12 @@
 // The two maps next to each other, with ribbons that follow the towns from one to the other.
 import ../atlas { Comparison, Division, Scheme }
+import ../drawing/labels { labels_of }
 import ../drawing/ribbons { Block, chart_height, chart_of }
 import ../made_up/state { towns }
 import ../rules/trade { towns_led_from_outside }
 import ./land { Labels, Land }
 
+const label_size = 1.65
 const ribbons_start = 112.0
 const ribbons_end = 288.0
 
@@ -33,7 +35,7 @@ view SmallMap(division: Division, on.select: Size) {
   <figure class="small-{division.scheme.name}">
     <svg viewBox="10 5 730 660" role="img" aria-label="Small map, {division.scheme.label}">
       <Land division={division} selection={none} on.select={on.select(value)}/>
-      <Labels division={division} size={1.65}/>
+      <Labels labels={labels_of(division, label_size)} size={label_size}/>
     </svg>
     <figcaption>
       <strong>"{division.scheme.label}: "</strong>
