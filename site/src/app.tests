@@ -50,3 +50,12 @@ test "each year shows its own admissions" {
   expect tab.has_text(css(".panel header"), "There were {total.with_commas()} in all")
   expect tab.address() == "/?year=2024"
 }
+
+test "Escape closes a table's menu without dropping the selection, and works from the masthead" {
+  tab = open_tab("/?town=Umburana&sheet=bypasses")
+  tab.click("Columns")
+  tab.press("escape")
+  expect tab.is_visible("Trips by residents of the Santa Iolanda region.")
+  tab.press_in("Open counts", "escape")
+  expect tab.address() == "/?sheet=bypasses"
+}
