@@ -1,5 +1,5 @@
-import test_tabs { css, open_tab }
-import ./helpers { region_of }
+import test_tabs { css, open_tab, role, wait }
+import ./helpers { click_town, region_of }
 import ./made_up/admissions
 
 with test_tabs
@@ -58,4 +58,45 @@ test "Escape closes a table's menu without dropping the selection, and works fro
   expect tab.is_visible("Trips by residents of the Santa Iolanda region.")
   tab.press_in("Open counts", "escape")
   expect tab.address() == "/?sheet=bypasses"
+}
+
+test "Escape closes each popup by itself, and a second one goes back to the whole state" {
+  set_time_limit(2m)
+  var popups = 0
+  for sheet in Sheet.all {
+    tab = open_tab("/?sheet={sheet.name}")
+    for opener in tab.texts(css("[popovertarget]")) + ["Open counts"] {
+      click_town(tab, "Umburana")
+      tab.click(css(".masthead button, [popovertarget]", text: opener))
+      expect tab.count(css(":popover-open, :modal")) == 1
+      tab.press("escape")
+      expect tab.count(css(":popover-open, :modal")) == 0 and tab.is_visible("Whole state")
+      tab.press("escape")
+      expect not tab.is_visible("Whole state")
+      popups += 1
+    }
+  }
+
+  // The dialog is on all four sheets, and the tables have four menus between them.
+  expect popups == 8
+}
+
+test "with nothing to close, Escape goes back to the whole state from every part of the page" {
+  tab = open_tab("/")
+  for control in ["Open counts", "Oncology", "Target", "Zoom in", "Whole state", "Net beds"] {
+    click_town(tab, "Umburana")
+    tab.press_in(control, "escape")
+    expect tab.address() == "/"
+  }
+}
+
+test "Escape closes a tooltip by itself too" {
+  tab = open_tab("/?town=Umburana")
+  tab.hover(css(`.map [data-town="Ibinhama"]`))
+  wait(1s)
+  expect tab.count(role(:tooltip)) == 1
+  tab.press("escape")
+  expect tab.count(role(:tooltip)) == 0 and tab.is_visible("Whole state")
+  tab.press("escape")
+  expect tab.address() == "/"
 }
