@@ -1,4 +1,5 @@
 // The dashboard. Its choices are kept in the address, so a link shows what its sender saw.
+import browser
 import widgets/tooltips { Tooltips }
 import ./atlas { Comparison, Scheme }
 import ./dataset
@@ -63,50 +64,55 @@ view Page(
     Window.scroll_to("tables")
   }
 
-  <Masthead year={@shown_year} on.year={@year = value}/>
-  <main on.keydown.escape={if not event.in_text_field { @town = "" }}>
-    <div class="workbench">
-      <section class="controls" aria-label="Choices">
-        <SpecialtyPicker
-          specialty={edit @specialty}
-          urgency={@urgency}
-          counts={@counts}
-          goal={@goal}
-        />
-        <UrgencyPicker urgency={edit @urgency}/>
-        <GoalSliders target={edit @target} limit={edit @limit}/>
-      </section>
-      <Stage
-        comparison={@comparison}
-        merging={@merging}
-        selection={@selection}
-        scheme={edit @scheme}
-        overlay={edit @overlay}
-        on.select={select(@scheme, value)}
-      />
-      <aside id="details" class="panel" aria-label="Details" tabindex="-1">
-        if @selection is some(selection) {
-          <RegionPanel
-            comparison={@comparison}
-            selection={selection}
-            on.lens={@lens = value}
-            on.select={reveal_region(value.0, value.1)}
-            on.list_bypasses={list_bypasses()}
-            on.close={@town = ""}
+  <div on.keydown.escape={if not event.in_text_field and not has_open_menu() { @town = "" }}>
+    <Masthead year={@shown_year} on.year={@year = value}/>
+    <main>
+      <div class="workbench">
+        <section class="controls" aria-label="Choices">
+          <SpecialtyPicker
+            specialty={edit @specialty}
+            urgency={@urgency}
+            counts={@counts}
+            goal={@goal}
           />
-        } else {
-          <Overview comparison={@comparison} on.select={reveal_region(value.0, value.1)}/>
-        }
-      </aside>
-    </div>
-    <SideBySide comparison={@comparison} on.select={reveal_region(value.0, value.1)}/>
-    <Tables
-      comparison={@comparison}
-      selection={@selection}
-      sheet={edit @sheet}
-      on.select={reveal_region(value.0, value.1)}
-    />
-  </main>
-  <Method/>
+          <UrgencyPicker urgency={edit @urgency}/>
+          <GoalSliders target={edit @target} limit={edit @limit}/>
+        </section>
+        <Stage
+          comparison={@comparison}
+          merging={@merging}
+          selection={@selection}
+          scheme={edit @scheme}
+          overlay={edit @overlay}
+          on.select={select(@scheme, value)}
+        />
+        <aside id="details" class="panel" aria-label="Details" tabindex="-1">
+          if @selection is some(selection) {
+            <RegionPanel
+              comparison={@comparison}
+              selection={selection}
+              on.lens={@lens = value}
+              on.select={reveal_region(value.0, value.1)}
+              on.list_bypasses={list_bypasses()}
+              on.close={@town = ""}
+            />
+          } else {
+            <Overview comparison={@comparison} on.select={reveal_region(value.0, value.1)}/>
+          }
+        </aside>
+      </div>
+      <SideBySide comparison={@comparison} on.select={reveal_region(value.0, value.1)}/>
+      <Tables
+        comparison={@comparison}
+        selection={@selection}
+        sheet={edit @sheet}
+        on.select={reveal_region(value.0, value.1)}
+      />
+    </main>
+    <Method/>
+  </div>
   <Tooltips/>
 }
+
+// The browser closes a menu on Escape, but only after the page has heard the key.
+fn has_open_menu() -> Bool { document.query_selector(":popover-open") is not none }
