@@ -95,3 +95,12 @@ test "the state's table of bypasses reaches the first town and the last, with a 
     "{last}, Porto Araçá, Obstetrics, 1",
   ]
 }
+
+test "the link to all of a region's bypasses shows them, whatever was searched for before" {
+  tab = open_small_year("/?sheet=bypasses&lens=bypasses&town=Jacitinã")
+  tab.type(css(".tables input[type=search]"), "Neurosurgery")
+  wait(1s)
+  tab.click("See all in a table")
+  wait(1s)
+  expect tab.texts(css(".tables tbody tr > :nth-child(4)")) == ["30", "11"]
+}
