@@ -104,3 +104,24 @@ test "the link to all of a region's bypasses shows them, whatever was searched f
   wait(1s)
   expect tab.texts(css(".tables tbody tr > :nth-child(4)")) == ["30", "11"]
 }
+
+type Browsing = searching | paging | sorting
+
+test "however the table was left, that link leads to the panel's list and the rest of it" {
+  tab = open_tab("/?sheet=bypasses&lens=bypasses&specialty=cardiology&town=Umburana")
+  untouched = tab.texts(css(".tables"))
+  match each(Browsing.all) {
+    :searching => tab.type(css(".tables input[type=search]"), "Pedra")
+    :paging => tab.click(css(".tables button", text: "2"))
+    :sorting => tab.click(css(".tables th button", text: "Trip, km"))
+  }
+
+  wait(1s)
+  expect tab.texts(css(".tables")) != untouched
+  tab.click("See all in a table")
+  wait(1s)
+  expect tab.texts(css(".tables")) == untouched
+  expect tab.value(css(".tables input[type=search]")) == ""
+  expect tab.texts(css(".tables tbody tr > :nth-child(4)"))[..6]
+    == tab.texts(css(".detour .line > :last-child"))
+}
