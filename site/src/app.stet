@@ -1,5 +1,6 @@
 // The dashboard. Its choices are kept in the address, so a link shows what its sender saw.
 import browser
+import extra/data_table { Query }
 import widgets/tooltips { Tooltips }
 import ./atlas { Comparison, Scheme }
 import ./dataset
@@ -31,6 +32,8 @@ view Page(
   edit lens: Lens = :sends,
   edit sheet: Sheet = :official,
 ) at "/" {
+  var bypass_query = Query {}
+
   live shown_year = dataset.nearest_year(@year)
   live counts = dataset.counts_in(@shown_year)
   live goal = goal_of(@target, @limit)
@@ -59,7 +62,7 @@ view Page(
   }
 
   fn list_bypasses() {
-    @sheet = :bypasses
+    (@sheet, @bypass_query) = (:bypasses, Query {})
     Window.focus("tables")
     Window.scroll_to("tables")
   }
@@ -106,6 +109,7 @@ view Page(
         comparison={@comparison}
         selection={@selection}
         sheet={edit @sheet}
+        bypass_query={edit @bypass_query}
         on.select={reveal_region(value.0, value.1)}
       />
     </main>

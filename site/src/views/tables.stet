@@ -1,6 +1,6 @@
 // All the figures, in tables to sort and search.
 import icons { Icon }
-import extra/data_table { DataTable, column }
+import extra/data_table { DataTable, Query, column }
 import widgets/tabs
 import ../atlas { Comparison, Scheme }
 import ../made_up/state { towns }
@@ -19,6 +19,7 @@ pub view Tables(
   comparison: Comparison,
   selection: Selection?,
   edit sheet: Sheet,
+  edit bypass_query: Query,
   on.select: (Scheme, Size),
 ) {
   <section id="tables" class="sheet tables" tabindex="-1">
@@ -49,7 +50,7 @@ pub view Tables(
           on.select={on.select((:traveled, value))}
         />
         :towns => <TownTable comparison={comparison}/>
-        :bypasses => <DetourTable comparison={comparison} selection={selection}/>
+        :bypasses => <DetourTable comparison={comparison} selection={selection} query={edit @bypass_query}/>
       }
     </tabs.Panel>
   </section>
@@ -117,7 +118,8 @@ view TownTable(comparison: Comparison) {
   </DataTable>
 }
 
-view DetourTable(comparison: Comparison, selection: Selection?) {
+// The page keeps this table's search, order and page, so that the panel's link can clear them.
+view DetourTable(comparison: Comparison, selection: Selection?, edit query: Query) {
   live columns = [
     column("home", "From"),
     column("hospital", "Treated in"),
@@ -138,7 +140,9 @@ view DetourTable(comparison: Comparison, selection: Selection?) {
     @detours,
     row => "{row.home}/{row.hospital}/{row.specialty}",
     @columns,
+    @query,
     default_sort: "-admissions",
+    on.query: @query = value,
   )
 
   <p class="note">
