@@ -125,3 +125,12 @@ test "however the table was left, that link leads to the panel's list and the re
   expect tab.texts(css(".tables tbody tr > :nth-child(4)"))[..6]
     == tab.texts(css(".detour .line > :last-child"))
 }
+
+test "a download marks the regions that miss the target, and is named for its size limit too" {
+  tab = open_small_year("/?sheet=towns&limit=5&target=90")
+  tab.click("Download all towns")
+  file = tab.downloads()[0]
+  expect file.text().lines().first_where(line => line.starts_with("Santa Iolanda,"))
+    == "Santa Iolanda,410000,Agreste,Santa Iolanda,Missed,Missed"
+  expect file.name == "regions-2026-all-any-90-max5.csv"
+}
