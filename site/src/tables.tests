@@ -1,6 +1,6 @@
 import test_tabs { BrowserTab, css, open_tab, wait }
 import ./app
-import ./helpers { header, open_file, open_small_year, towns_in }
+import ./helpers { attributes, header, open_file, open_small_year, towns_in }
 import ./made_up/state { towns }
 
 with test_tabs
@@ -133,4 +133,26 @@ test "a download marks the regions that miss the target, and is named for its si
   expect file.text().lines().first_where(line => line.starts_with("Santa Iolanda,"))
     == "Santa Iolanda,410000,Agreste,Santa Iolanda,Missed,Missed"
   expect file.name == "regions-2026-all-any-90-max5.csv"
+}
+
+test "for any choices, a download has the map's regions and marks, and a name of its own" {
+  set_time_limit(2m)
+  choices = ["", "&year=2024", "&specialty=oncology", "&urgency=urgent", "&target=90", "&limit=10"]
+  var names = Set<Text>()
+  for choice in choices {
+    tab = open_tab("/?sheet=towns{choice}")
+    tab.click("Download all towns")
+    file = tab.downloads().last() else panic("there's a download")
+    names.add(file.name)
+    rows = file.text().lines()[1..].map(line => line.split(',').list().map(cell => Text(cell)))
+    for (map, column) in [(".small-official", 2), (".small-traveled", 3)] {
+      short = attributes(tab, "{map} .short", "data-region")
+      expect rows.map(row => row[column]).sorted() == attributes(tab, "{map} .town", "data-region")
+      for row in rows {
+        expect row.get(column + 2) == if short.has(row[column]) { "Missed" } else { "Met" }
+      }
+    }
+  }
+
+  expect names.size == choices.size
 }
