@@ -107,6 +107,7 @@ view Page(
       <SideBySide comparison={@comparison} on.select={reveal_region(value.0, value.1)}/>
       <Tables
         comparison={@comparison}
+        most_towns={@goal.most_towns}
         selection={@selection}
         sheet={edit @sheet}
         bypass_query={edit @bypass_query}

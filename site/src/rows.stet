@@ -4,6 +4,7 @@ import fields { Fields }
 import ./atlas { Comparison, Scheme }
 import ./made_up/state { towns }
 import ./rules/flows { Balance }
+import ./rules/regions { Region }
 import ./rules/trade { Detour }
 
 // `net_beds` is the beds that other regions' residents fill here, less those that its own fill
@@ -32,12 +33,16 @@ pub fn region_rows(comparison: Comparison, scheme: Scheme) -> List<RegionRow> {
     residents: region.population,
     admissions: region.balance.residents(),
     treats: region.balance.kept_percent(),
-    status: if region.is_short { "Missed" } else { "Met" },
+    status: status_of(region),
     sends: region.balance.sent,
     imports: region.balance.received,
     net_beds: net_beds(region.bed_days),
     bypasses: region.bypassing,
   })
+}
+
+fn status_of(region: Region) -> Text {
+  if region.is_short { "Missed" } else { "Met" }
 }
 
 fn net_beds(bed_days: Balance) -> Int {
@@ -47,7 +52,15 @@ fn net_beds(bed_days: Balance) -> Int {
 expect net_beds(Balance { sent: 183 }) == -1 and net_beds(Balance { sent: 182 }) == 0
 expect net_beds(Balance { kept: 900, sent: 10, received: 193 }) == 1
 
-pub data TownRow { town: Text, residents: Int, official: Text, traveled: Text }
+pub data TownRow {
+  town: Text,
+  residents: Int,
+  official: Text,
+  traveled: Text,
+  official_status: Text,
+  traveled_status: Text,
+}
+
 pub TownRow is Fields
 
 pub fn town_rows(comparison: Comparison) -> List<TownRow> {
@@ -56,14 +69,26 @@ pub fn town_rows(comparison: Comparison) -> List<TownRow> {
     residents: towns[number].population,
     official: comparison.official.regions.of(number).name,
     traveled: comparison.traveled.regions.of(number).name,
+    official_status: status_of(comparison.official.regions.of(number)),
+    traveled_status: status_of(comparison.traveled.regions.of(number)),
   })
 }
 
+// The file is read away from the maps, so it has to carry their marks.
 pub fn towns_as_csv(comparison: Comparison) -> Text {
   var writer = csv.Writer.for_people(',')
-  writer.write_row(["town", "residents", "official region", "traveled region"])
+  writer.write_row([
+    "town", "residents", "official region", "traveled region", "official status", "traveled status",
+  ])
   for row in town_rows(comparison).sorted_by(it => it.town) {
-    writer.write_row([row.town, "{row.residents}", row.official, row.traveled])
+    writer.write_row([
+      row.town,
+      "{row.residents}",
+      row.official,
+      row.traveled,
+      row.official_status,
+      row.traveled_status,
+    ])
   }
 
   "\u{feff}{writer.take_text()}"

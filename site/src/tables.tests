@@ -47,7 +47,7 @@ test "every town is listed and downloaded once, with both its regions" {
   lines = file.text().lines()
   expect file.name == "regions-2026-all-any-70.csv" and lines.size == 126
   expect lines.count(
-    line => line.starts_with("Jacitinã,") and line.ends_with(",Chapada,Santa Iolanda")
+    line => line.starts_with("Jacitinã,") and line.ends_with(",Chapada,Santa Iolanda,Missed,Met")
   ) == 1
 }
 

@@ -17,6 +17,7 @@ pub table Sheet | label: Str {
 
 pub view Tables(
   comparison: Comparison,
+  most_towns: Size,
   selection: Selection?,
   edit sheet: Sheet,
   edit bypass_query: Query,
@@ -49,8 +50,12 @@ pub view Tables(
           scheme={:traveled}
           on.select={on.select((:traveled, value))}
         />
-        :towns => <TownTable comparison={comparison}/>
-        :bypasses => <DetourTable comparison={comparison} selection={selection} query={edit @bypass_query}/>
+        :towns => <TownTable comparison={comparison} most_towns={most_towns}/>
+        :bypasses => <DetourTable
+          comparison={comparison}
+          selection={selection}
+          query={edit @bypass_query}
+        />
       }
     </tabs.Panel>
   </section>
@@ -93,7 +98,7 @@ view RegionTable(comparison: Comparison, scheme: Scheme, on.select: Size) {
   if @table.page_count > 1 { <data_table.Footer table={@table}/> }
 }
 
-view TownTable(comparison: Comparison) {
+view TownTable(comparison: Comparison, most_towns: Size) {
   live columns = [
     column("town", "Town"),
     column("residents", "Residents"),
@@ -105,7 +110,8 @@ view TownTable(comparison: Comparison) {
 
   fn download() {
     care = comparison.study.care
-    name = "regions-{comparison.year}-{care.specialty?.name else "all"}-{care.urgency?.name else "any"}-{comparison.target}.csv"
+    limit = if most_towns < towns.size { "-max{most_towns}" } else { "" }
+    name = "regions-{comparison.year}-{care.specialty?.name else "all"}-{care.urgency?.name else "any"}-{comparison.target}{limit}.csv"
     Files.download(Files.from_bytes(name, "text/csv", towns_as_csv(comparison)))
   }
 
