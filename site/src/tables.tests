@@ -156,3 +156,10 @@ test "for any choices, a download has the map's regions and marks, and a name of
 
   expect names.size == choices.size
 }
+
+test "the keyboard can find out what a town's hospital offers" {
+  tab = open_tab("/?sheet=towns")
+  tab.type(css(".tables input[type=search]"), "Campo do Umbu")
+  wait(1s)
+  expect cells(tab, 1).has("General medicine")
+}
