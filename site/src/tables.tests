@@ -163,3 +163,18 @@ test "the keyboard can find out what a town's hospital offers" {
   wait(1s)
   expect cells(tab, 1).has("General medicine")
 }
+
+test "all that the map's tooltips say of the towns is in their table" {
+  tab = open_tab("/?sheet=towns")
+  var told = List<Text>()
+  for page in 1..=5 {
+    tab.click(css(".tables button", text: "{page}"))
+    for row in tab.texts(css(".tables tbody tr > *")).chunks(5) {
+      [town, residents, _, region, offers] = row else panic("a row has five cells")
+      hospital = if offers == "No hospital" { offers } else { "Offers {offers.lower_ascii()}" }
+      told.push("{town}, {residents} residents, in the {region} region. {hospital}.")
+    }
+  }
+
+  expect told.sorted() == attributes(tab, ".map .town", "data-tip")
+}
