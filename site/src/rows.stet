@@ -55,6 +55,7 @@ expect net_beds(Balance { kept: 900, sent: 10, received: 193 }) == 1
 pub data TownRow {
   town: Text,
   residents: Int,
+  offers: Text,
   official: Text,
   traveled: Text,
   official_status: Text,
@@ -67,6 +68,11 @@ pub fn town_rows(comparison: Comparison) -> List<TownRow> {
   List.filled_by(towns.size, number => TownRow {
     town: towns[number].name,
     residents: towns[number].population,
+    offers: if towns[number].has_hospital() {
+      towns[number].offers.map(specialty => specialty.label).join(", ")
+    } else {
+      "No hospital"
+    },
     official: comparison.official.regions.of(number).name,
     traveled: comparison.traveled.regions.of(number).name,
     official_status: status_of(comparison.official.regions.of(number)),

@@ -41,7 +41,7 @@ test "every town is listed and downloaded once, with both its regions" {
   tab = open_small_year("/?sheet=towns")
   tab.type(css(".tables input[type=search]"), "Jacitinã")
   wait(1s)
-  expect cells(tab, 1)[2..] == ["Chapada", "Santa Iolanda"]
+  expect cells(tab, 1)[2..] == ["Chapada", "Santa Iolanda", "No hospital"]
   tab.click("Download all towns")
   file = tab.downloads()[0]
   lines = file.text().lines()

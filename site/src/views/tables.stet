@@ -104,6 +104,7 @@ view TownTable(comparison: Comparison, most_towns: Size) {
     column("residents", "Residents"),
     column("official", "Official region", filter: true),
     column("traveled", "Traveled region", filter: true),
+    column("offers", "Hospital offers"),
   ]
   live table =
     data_table.table(town_rows(comparison), row => row.town, @columns, default_sort: "town")
