@@ -47,3 +47,11 @@ test "a downloaded year opens again, and gives the same regions" {
   expect tab.has_text(css("hgroup"), "admissions-2023.csv")
   expect tab.texts(css(".specialty small")) == regions
 }
+
+test "a long file name doesn't push the reason for refusing it off a phone's screen" {
+  tab = open_tab("/")
+  tab.resize(390, 800)
+  name = "internacoes_por_municipio_de_residencia_e_atendimento_2019_2026.csv"
+  open_file(tab, name, header + "2019,Umburana,Umburana,oncology,urgent,5")
+  expect tab.has_text(css(".alert"), name) and not tab.overflows_horizontally(css("dialog"))
+}
