@@ -55,3 +55,18 @@ test "a long file name doesn't push the reason for refusing it off a phone's scr
   open_file(tab, name, header + "2019,Umburana,Umburana,oncology,urgent,5")
   expect tab.has_text(css(".alert"), name) and not tab.overflows_horizontally(css("dialog"))
 }
+
+test "whatever a file puts on the page fits a phone" {
+  long = "w".repeat(200)
+  (name, text) = each(
+    ("{long}.csv", two_years),
+    ("{long}.csv", header),
+    ("short.csv", header + "2019,{long},Umburana,general,urgent,5"),
+  )
+  tab = open_tab("/")
+  tab.resize(340, 720)
+  open_file(tab, name, text)
+  expect tab.has_text(css("body"), "w".repeat(60))
+  expect not tab.overflows_horizontally(css("html"))
+  expect tab.count(css("dialog")) == 0 or not tab.overflows_horizontally(css("dialog"))
+}
