@@ -141,3 +141,10 @@ test "the map outlines the selected region, and fades every town outside it" {
     expect tab.attribute(css(".map .selected"), "d") == outline(inside, 1)
   }
 }
+
+test "a name that's pasted with a no-break space still finds its town" {
+  tab = open_tab("/")
+  tab.type("Find a town", "Jacitinã\u{a0}")
+  tab.press("enter")
+  expect tab.texts(css(".pin")) == ["Jacitinã"]
+}

@@ -61,3 +61,11 @@ test "no text makes the reader panic" (text: Text) {
   _ = problem_with(text)
   _ = problem_with(header + text)
 }
+
+test "a no-break space round a cell is ignored, like any other space" {
+  years =
+    read_counts(towns, header + "2020,São José\u{a0},São José,general,urgent,\u{a0}7\n\u{a0},,,,,")
+  expect years.get(2020)
+    == [Count { home: 0, hospital: 0, specialty: :general, urgency: :urgent, admissions: 7 }]
+  expect problem_with("\u{a0}" + header) == "The file has no counts."
+}
