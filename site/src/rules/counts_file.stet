@@ -1,6 +1,7 @@
 // Yearly counts as a CSV file, which a spreadsheet can edit.
 import csv
 import text_search
+import unicode
 import ./care { Specialty, Urgency }
 import ./counts { Count }
 import ./town { Town }
@@ -54,7 +55,7 @@ fn read_rows(towns: [Town], text: Str) -> Map<Int, List<Count>> {
   var years = Map<Int, List<Count>>()
   while reader.next() {
     // Spreadsheets often leave rows of empty cells at the end.
-    if reader.row.all(it => it.is_blank()) { continue }
+    if reader.row.all(it => unicode.trim(it).is_empty()) { continue }
     year = whole_number(reader, "year", 1900, 2200)
     count = read_count(reader, towns, numbers)
     edit counts = years.get_or_insert(year, [])
@@ -97,7 +98,7 @@ fn whole_number(reader: csv.Reader, column: Str, least: Size, most: Size) -> Siz
 }
 
 fn cell(reader: csv.Reader, column: Str) -> Text {
-  (reader.get(column) else panic("the header was checked")).trim()
+  unicode.trim(reader.get(column) else panic("the header was checked"))
 }
 
 fn not_a(reader: csv.Reader, column: Str, wanted: Str) -> Problem {
@@ -107,4 +108,4 @@ fn not_a(reader: csv.Reader, column: Str, wanted: Str) -> Problem {
 }
 
 // Names match whatever their case and accents.
-fn plain(name: Str) -> Text { text_search.fold(name.trim()) }
+fn plain(name: Str) -> Text { text_search.fold(unicode.trim(name)) }

@@ -1,5 +1,6 @@
 // A field that finds a town by name.
 import text_search
+import unicode
 import widgets/combobox { Combobox }
 import ../made_up/state { towns }
 
@@ -10,7 +11,8 @@ const by_name: List<Size> = List
 pub view TownSearch(on.pick: Size) {
   var typed = ""
 
-  live matches = by_name.filter(number => text_search.contains(towns[number].name, @typed.trim()))
+  live matches =
+    by_name.filter(number => text_search.contains(towns[number].name, unicode.trim(@typed)))
 
   <Combobox
     aria-label="Find a town"
