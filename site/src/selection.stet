@@ -1,10 +1,11 @@
 // The region that's being looked at. It's chosen by one of its towns, so that it can be found again
 // when the regions are redrawn.
 import ./atlas { Comparison, Scheme }
+import ./rules/care { Care }
 import ./rules/counts { Count, counted }
-import ./rules/regions { Region, bypassing_from }
+import ./rules/regions { Region, Regions, bypassing_from }
 import ./rules/study { Study }
-import ./rules/trade { Detour, are_the_detours, detours_from, trips_of }
+import ./rules/trade { Detour, Total, are_the_detours, detours_from, totals_by, trips_of }
 
 // Which of the region's trips are shown.
 pub table Lens | label: Str {
@@ -36,6 +37,7 @@ pub fn Selection.new(town: Size, lens: Lens, comparison: Comparison, scheme: Sch
   claim comparison.by(scheme).regions.all.has(result.region) and result.region.towns.has(town)
   claim result.trips == trips_seen(lens, result.region.towns, comparison.study)
   claim are_the_detours(result.detours, result.region.towns, comparison.study.bypasses)
+  claim result.detours.all_distinct(detour => (detour.home, detour.hospital, detour.specialty))
 
   // The lists add up to the figures that are shown above them.
   claim result.trips.sum(trip => trip.admissions) == lens.admissions(result.region)
@@ -80,6 +82,27 @@ proof fn lists_add_up(study: Study, region_of: [Size], region: Size, towns: [Siz
   } else {
     0
   }) == bypassing_from(study.bypasses, region_of, region)
+}
+
+// The trips by the region at their other end, which is known by its hub.
+pub fn Selection.by_partner(self, regions: Regions) -> List<Total<Size>> {
+  totals_by(
+    @trips,
+    trip => regions.of(if @lens == :imports { trip.home } else { trip.hospital }).hub,
+  )
+}
+
+// Once the specialty is chosen, only the urgency is left to tell trips apart.
+pub fn Selection.by_kind(self, care: Care) -> List<Total<Text>> {
+  totals_by(@trips, trip => if care.specialty is none {
+    "{trip.specialty.label}"
+  } else {
+    "{trip.urgency.label}"
+  })
+}
+
+pub fn Selection.by_route(self) -> List<Total<(Size, Size)>> {
+  totals_by(@trips, trip => (trip.home, trip.hospital))
 }
 
 pub fn Lens.admissions(self, region: Region) -> Int {

@@ -19,13 +19,16 @@ pub spec fn passes_any(towns: [Town], trip: Count) -> Bool {
 }
 
 // Whether the hospital in `nearer` is passed, and no other that offers the specialty is nearer
-// still.
+// still. Of two that are equally near it's the first, so one route never names both.
 pub spec fn passes_nearest(towns: [Town], trip: Count, nearer: Size) -> Bool {
   towns.get(trip.home) is some(home)
     and towns.get(nearer) is some(named)
     and passes(towns, trip, named)
-    and every town in towns {
-      if town.offers.has(trip.specialty) { home.km_to(named) <= home.km_to(town) }
+    and every number, town in towns {
+      if town.offers.has(trip.specialty) {
+        home.km_to(named) < home.km_to(town)
+          or (home.km_to(named) == home.km_to(town) and nearer <= number)
+      }
     }
 }
 
@@ -71,8 +74,11 @@ pub fn bypasses(towns: [Town], trips: [Count]) -> List<Bypass> {
 fn nearest_offering(towns: [Town], home: Town, specialty: Specialty) -> Size? {
   claim (result is none) == every town in towns { not town.offers.has(specialty) }
   claim if result is some(nearest) {
-    nearest < towns.size and towns[nearest].offers.has(specialty) and every town in towns {
-      if town.offers.has(specialty) { home.km_to(towns[nearest]) <= home.km_to(town) }
+    nearest < towns.size and towns[nearest].offers.has(specialty) and every number, town in towns {
+      if town.offers.has(specialty) {
+        home.km_to(towns[nearest]) < home.km_to(town)
+          or (home.km_to(towns[nearest]) == home.km_to(town) and nearest <= number)
+      }
     }
   }
 

@@ -41,3 +41,7 @@ test "a town is no distance from itself, and the map's far corners are measured 
   expect corner.km_to(corner) == 0
   expect corner.km_to(Town { ..corner, x: 65_535, y: 65_535 }) == 92_680
 }
+
+test "of two hospitals that are equally near, the first is named" {
+  expect passed(1, 4, :oncology) == [0]
+}

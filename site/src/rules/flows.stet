@@ -18,6 +18,8 @@ pub fn Balance.kept_percent(self) -> Int? {
     @meets(target) == (result is some(percent) and percent >= target)
   }
 
+  claim if result is some(percent) { 0 <= percent <= 100 } else { @kept + @sent == 0 }
+
   if @residents() == 0 { none } else { 100 * @kept / @residents() }
 }
 

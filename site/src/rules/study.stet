@@ -22,6 +22,14 @@ pub type Study {
       }
     }
   }
+  // A town's trips for one specialty all name the same hospital as the one that they passed.
+  claim every a in @bypasses {
+    every b in @bypasses {
+      if a.trip.home == b.trip.home and a.trip.specialty == b.trip.specialty {
+        a.nearer == b.nearer
+      }
+    }
+  }
 
 pub fn Study.new(towns: [Town], year: [Count], care: Care) -> Study {
   claim result.care == care and result.counts == year.filter(count => is_for(care, count))

@@ -109,12 +109,23 @@ pub data Total<K> { of: K, admissions: Int }
 // Adds up the counts that have the same key, with the largest total first.
 pub fn totals_by<K: Key + Copy + Owned>(counts: [Count], key: fn(Count) -> K) -> List<Total<K>> {
   claim result.all_distinct(total => total.of)
+  claim every total in result {
+    counts.any(count => key(count) == total.of)
+      and total.admissions
+        == counts.sum(count => if key(count) == total.of { count.admissions } else { 0 })
+  }
+
   claim result.sum(total => total.admissions) == counts.sum(count => count.admissions)
   claim every i in 1..result.size { result[i - 1].admissions >= result[i].admissions }
 
   var totals = Map<K, Int>()
   for at, count in counts {
     invariant totals.values().sum() == counts[..at].sum(it => it.admissions)
+    invariant every of, _ in totals { counts[..at].any(it => key(it) == of) }
+    invariant every of: K {
+      (totals.get(of) else 0)
+        == counts[..at].sum(it => if key(it) == of { it.admissions } else { 0 })
+    }
 
     totals.get_or_insert(key(count), 0) += count.admissions
   }

@@ -2,7 +2,7 @@
 import ../atlas { Division }
 import ../made_up/state { towns }
 import ../rules/care { Care }
-import ../rules/trade { Detour, totals_by }
+import ../rules/trade { Detour }
 import ../selection { Selection }
 import ../words
 import ./spotlight { Trip, TripRow }
@@ -42,7 +42,7 @@ pub view Trade(selection: Selection, division: Division, care: Care, on.select: 
   <Kinds selection={selection} care={care}/>
   <section class="routes">
     <h3>"Largest trips" <small>"Point at one to see it on the map"</small></h3>
-    routes = totals_by(selection.trips, trip => (trip.home, trip.hospital))
+    routes = selection.by_route()
     for route in routes.first_items(listed_trips) key route.of {
       <TripRow
         trip={Trip { home: route.of.0, hospital: route.of.1 }}
@@ -54,10 +54,7 @@ pub view Trade(selection: Selection, division: Division, care: Care, on.select: 
 
 view Partners(selection: Selection, division: Division, on.select: Size) {
   live is_import = selection.lens == :imports
-  live partners = totals_by(
-    selection.trips,
-    trip => division.regions.of(if @is_import { trip.home } else { trip.hospital }).hub,
-  )
+  live partners = selection.by_partner(division.regions)
 
   <section class="partners {selection.lens.name}">
     <h3>
@@ -75,13 +72,8 @@ view Partners(selection: Selection, division: Division, on.select: Size) {
   </section>
 }
 
-// Once the specialty is chosen, only the urgency is left to tell trips apart.
 view Kinds(selection: Selection, care: Care) {
-  live kinds = totals_by(selection.trips, trip => if care.specialty is none {
-    "{trip.specialty.label}"
-  } else {
-    "{trip.urgency.label}"
-  })
+  live kinds = selection.by_kind(care)
 
   <section class="kinds {selection.lens.name}">
     <h3>"For"</h3>
