@@ -8,11 +8,20 @@ It's a web page with no server, written in Stet. Stet's pages are experimental, 
     stet prove          # proves the rules
     stet test           # runs the tests, for which the page's need Chromium
 
+## Questions for the owner
+
+The spec doesn't settle these, and each changes figures that a planner would quote. The examples are from 2026.
+
+1. **May a merge pull a region below the target when the size limit then keeps it there?** Today it may. For urgent neurosurgery, at 70% and 40 towns, Serra da Glória treats 246 of 350 until a town that sends it nobody has to join, and ends up marked at 246 of 355. The alternative is to refuse such a merge, which leaves more small regions below the target.
+2. **Does a trip pass a hospital that lies in another direction?** Today any nearer one counts, even by a kilometer, which makes 68,234 bypasses. Counting only a hospital that's on the way, adding at most a quarter to the trip, would make 30,651.
+3. **Should a region with no admissions be marked as missing the target?** Today it is, and has to join a neighbor. The alternative is a third status, with no mark.
+4. **Should a town join a region that treats none of its patients?** Today it does, if no neighbor that it could join treats any. For emergency neurosurgery, Itatinã sends all 9 of its patients to Porto Araçá and is in Barra do Jatobá's region. The alternative is to leave it alone, and marked.
+
 ## Using it
 
 - **Choose** a year, a specialty, a level of urgency, and the share of its own residents that each region should treat. The flows and the regions are redrawn. A size limit caps the towns in one region.
-- **Select a region** on the map, in a list or by finding a town, to see what it imports, what it sends away and which of its residents' trips pass a nearer hospital. Escape goes back to the whole state.
-- **Compare** by switching maps, by overlaying one's lines on the other, or in the ribbons and tables below. The towns and their two regions can be downloaded.
+- **Select a region** on the map, in a list or by finding a town, to see what it imports, what it sends away and which of its residents' trips pass a nearer hospital. Escape goes back to the whole state, unless it has a menu, a dialog or a tooltip to close.
+- **Compare** by switching maps, by overlaying one's lines on the other, or in the ribbons and tables below. The table of towns says what each hospital offers. The towns and their two regions can be downloaded, with whether each region meets the target.
 - **Replay the merging** to see which town joined which, and why.
 - **Open counts** of your own for these towns, as a CSV file. Download a year to start from.
 
@@ -26,14 +35,14 @@ These are proved for any towns, borders and counts, whenever the code returns an
 - **Towns are neighbors exactly when their shapes share a side of at least 5 km.** Making the shapes and measuring a side are only tested, against lengths that are worked out another way for every pair of towns.
 - **Admissions sent out equal admissions received** in the totals under each list of regions, and none is lost or counted twice. Each region's kept, sent and received admissions, and their bed days, are the sums of the right counts of the year, for the chosen specialty and urgency. Both maps are judged by the same counts and target.
 - **A trip counts as a bypass exactly when a nearer hospital offers its specialty,** and no hospital that offers it is nearer than the one that's named. Distances are right to the nearest kilometer. Nobody who's treated in their own town counts. The state's total of bypasses and each region's are the sums of just those trips.
-- **A selected region's lists have just its own trips,** whether imported, sent away or bypassing, and add up to the figures above them. The list of bypasses has one row for each route and specialty, with all of its admissions, and the largest first. The breakdowns by partner, kind of care and route add up too, and repeat no row, but which row an admission goes in is only tested.
+- **A selected region's lists have just its own trips,** whether imported, sent away or bypassing, and add up to the figures above them. The list of bypasses has one row for each route and specialty, with all of its admissions, and the largest first. The breakdowns by partner, kind of care and route add up too, and each row is there once, with just its own admissions. Working out a trip's partner and kind of care is only tested. The panel shows only the five largest routes and the six largest bypasses, so those add up to less.
 - **A region is marked exactly when it misses the target.** Its percentage is rounded down, so it reaches the target only if the region does.
 - **Merging goes on only while a region misses the target, and it ends.** At every step the region that joins is one that misses it, though the one that it joins may not be. A region is left below the target only if it has no neighbor that it could join within the size limit, and no region exceeds that limit.
 - **The replay is the real merging.** Each step has the regions that the merges so far give, and the last has the traveled map's.
 
 These are only tested:
 
-- Which merge comes first, and the share that the replay gives for it. Both are compared with a slow model, with ties and a size limit.
+- That towns are grouped by where their residents go: which merge comes first, and the share and the reason that the replay gives for it. They're compared with a slow model, with ties and a size limit.
 - That the page hands the rules the chosen year, care, target and size limit, and the right towns for its table of bypasses. No proof covers a view.
 - That the official map has the state's towns and borders, and groups the towns as they're assigned.
 - A region's name, main hospital and population, the count of regions below the target, turning bed days into beds, the overlaps and the ribbons.
@@ -44,11 +53,10 @@ These are only tested:
 
 - **Which neighbor a region joins.** Of the regions below the target, the one that sends the largest share of its patients to a neighbor goes first. A tie goes to the neighbor that sends it the most, and then to a fixed order. This meets the target, but may not give the smallest regions that would. The order is arbitrary for towns with no trips at all, so a sparse file gives odd shapes.
 - **When a traveled region can miss the target.** The whole state treats all of its own, so with no size limit that happens only if there are no admissions.
-- **A region with no admissions** has no share, and counts as missing the target.
 - **To pass a hospital** is to go to one that's farther from the home town, in any direction, by a straight line to the nearest kilometer. A region's bypasses are those of its residents, even if they stay inside it.
 - **Beds** are admissions times a made-up average stay for each specialty, over 365 days.
 - **Towns are neighbors** if they share at least 5 km of border.
-- **One bad row refuses a whole file,** such as an admission for a specialty that the hospital doesn't offer. Repeated rows are added together.
+- **One bad row refuses a whole file,** such as an admission for a specialty that the hospital doesn't offer. Repeated rows are added together. A file may have 20 MB, though with 330,000 rows in one year it takes over a second to change the care.
 
 ## The code
 
