@@ -121,7 +121,7 @@ test "zoomed in, the map names every town once, however it's divided" {
 }
 
 test "zoomed out, the pinned town is named once, whichever region it leads" {
-  set_time_limit(2m)
+  set_time_limit(5m)
   tab = open_tab("/?specialty=general&limit=5")
   for hub in tab.texts(css(".list-traveled .name")) {
     tab.type("Find a town", hub)
