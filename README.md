@@ -10,12 +10,10 @@ It's a web page with no server, written in Stet. Stet's pages are experimental, 
 
 ## Questions for the owner
 
-The spec doesn't settle these, and each changes figures that a planner would quote. The examples are from 2026.
+The ticket for drafts doesn't settle these.
 
-1. **May a merge pull a region below the target when the size limit then keeps it there?** Today it may. For urgent neurosurgery, at 70% and 40 towns, Serra da Glória treats 246 of 350 until a town that sends it nobody has to join, and ends up marked at 246 of 355. The alternative is to refuse such a merge, which leaves more small regions below the target.
-2. **Does a trip pass a hospital that lies in another direction?** Today any nearer one counts, even by a kilometer, which makes 68,234 bypasses. Counting only a hospital that's on the way, adding at most a quarter to the trip, would make 30,651.
-3. **Should a region with no admissions be marked as missing the target?** Today it is, and has to join a neighbor. The alternative is a third status, with no mark.
-4. **Should a town join a region that treats none of its patients?** Today it does, if no neighbor that it could join treats any. For emergency neurosurgery, Itatinã sends all 9 of its patients to Porto Araçá and is in Barra do Jatobá's region. The alternative is to leave it alone, and marked.
+1. **Do two names differ if only their capitals do?** Today they don't, so "agreste" is refused beside "Agreste", since a spreadsheet's filter would take them for one region. Accents do count.
+2. **Does the scorecard's column of beds follow the chosen urgency?** Today it does, like the rest of that table. The alternative is to count every urgency there.
 
 ## Using it
 
@@ -26,6 +24,30 @@ The spec doesn't settle these, and each changes figures that a planner would quo
 - **Open counts** of your own for these towns, as a CSV file. Download a year to start from.
 
 The choices are kept in the address, so a view can be sent as a link. An opened file isn't, and lasts only until the page is reloaded.
+
+## Drafts
+
+- **"Start a draft"** copies the official or the finished traveled map, whichever is chosen, with its names, and replaces any earlier draft. The year, care, target and counts change a draft's figures, and never its towns or names. The size limit doesn't apply. While the draft is shown, the overlay, overlaps and ribbons compare it with the official map.
+- **Edit it in a region's panel.** Move the selected town to a region that it borders, make it a new region, join its region to a neighbor, whose name stays, or rename its region. Each move first shows both regions' percentages before and after. A region whose last town leaves is gone.
+- **A town can't leave if its region would fall into pieces.** The page names the towns that would be cut off from the most populous piece. Every refusal says why, and changes nothing.
+- **Names** are trimmed, have 1 to 40 characters, and differ from each other. An accented letter is one character, however it was typed.
+- **"Undo"** takes back one step at a time, as far back as the page's loading. Starting a draft, opening one and pasting another draft's link are steps too.
+- **The scorecard** has each draft region's share for all specialties and for each one, in the chosen year and urgency, and the beds that its residents fill anywhere. Its two closing rows are the whole state's, and aren't marked. Their beds are rounded from the state's total, so the regions' may add up to a little more or less. It downloads with its marks.
+- **The draft is in the address,** after the `#`, so a link or a reload restores it. A damaged one gives a notice and no draft.
+- **It downloads as CSV,** with the columns `town,region`, and "Open a draft" reads that in any order. A file is refused whole, naming the culprit, for an unknown, missing or repeated town, a bad name or a region in pieces.
+
+These must always hold:
+
+- However a draft was made, edited or opened, every town is in exactly one connected region, admissions sent equal admissions received, and just the regions that miss the target are marked.
+- An edit moves only the towns that it names, a refusal changes nothing, and no draft alters the official or traveled figures.
+- A draft comes back from its link, its file or Undo with the same towns under the same names.
+
+## Rules that the owner has settled
+
+- **A merge may pull a region below the target,** even if the size limit then keeps it there.
+- **A nearer hospital counts as passed in any direction.**
+- **A region without admissions is marked** as missing the target.
+- **A town may join a region that treats none of its patients.**
 
 ## The rules, and what's proved
 
