@@ -28,6 +28,12 @@ test "an address with impossible choices shows the usual ones" {
   expect tab.texts(css("output")) == ["70%", "None"]
 }
 
+test "the slider stands at the size limit that the address gives" {
+  limit = each(5, 7, 64)
+  tab = open_tab("/?limit={limit}")
+  expect tab.value("Size limit") == "{limit}" and tab.texts(css("output"))[1] == "{limit} towns"
+}
+
 test "the page fits a phone, a tablet and a laptop" {
   tab = open_tab("/?town=Umburana&lens=bypasses&sheet=bypasses")
   for width in [340, 900, 1280] {

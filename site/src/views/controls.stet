@@ -114,7 +114,6 @@ pub view GoalSliders(edit target: Target, edit limit: Limit) {
         aria-valuetext={@limit_text}
         min="5"
         max={no_limit}
-        step="5"
         value={edit @limit}
       />
       <small>"The most towns in one region"</small>
