@@ -129,3 +129,40 @@ test "zoomed out, the pinned town is named once, whichever region it leads" {
     expect named_towns(tab).count(name => name == hub) == 1
   }
 }
+
+// Returns each line of a label that the browser has drawn over one of these marks.
+fn overprinted(tab: BrowserTab, marks: [Text]) -> List<Text> {
+  boxes = marks.map(mark => tab.bounding_box(css(mark)))
+  var found = List<Text>()
+  for label in 1..=tab.count(css(".map .labels text")) {
+    for line in 1..=2 {
+      words = css(".map .labels text:nth-of-type({label}) tspan:nth-of-type({line})")
+      a = tab.bounding_box(words)
+      if boxes.any(
+        b => a.x < b.x + b.width
+          and b.x < a.x + a.width
+          and a.y < b.y + b.height
+          and b.y < a.y + a.height
+      ) {
+        found.append(tab.texts(words))
+      }
+    }
+  }
+
+  found
+}
+
+test "no label is under the pin or its town's name" {
+  tab = open_tab("/?specialty=obstetrics&limit=10&target=85&town=Jacitinã")
+  tab.resize(each(390, 1280, 1440), 900)
+  expect tab.texts(css(".pin")) == ["Jacitinã"] and named_towns(tab).has("Santa Iolanda")
+  expect overprinted(tab, [".pin text", ".pin path"]) == []
+}
+
+test "no official region's label covers a hospital" {
+  tab = open_tab("/?specialty=cardiology&scheme=official&town=Umburana")
+  tab.resize(each(1280, 1440, 1920), 900)
+  hospitals = attributes(tab, ".hospital", "data-hospital")
+  expect hospitals.has("Areia Clara") and tab.count(css(".map .labels text")) == 10
+  expect overprinted(tab, hospitals.map(name => `[data-hospital="` + name + `"]`)) == []
+}

@@ -4,11 +4,17 @@ import ../made_up/plane { Point }
 import ../made_up/settlements { seat_of }
 import ../made_up/state { towns }
 import ../rules/regions { Region }
+import ./marks { Area, Pin, area_at, letter_width }
 
 pub data Label { region: Region, at: Point, half_width: F64 }
 
 const line_height = 30.0
-const letter_width = 7.4
+const share_width = 50.0
+
+// The other places to try for a label, in pixels from its anchor, with the nearest first.
+const nudges: List<Point> = List
+  .filled_by(11 * 21, i => Point { x: F64(i % 11 - 5) * 12.0, y: F64(i / 11 - 10) * 6.0 })
+  .sorted_by(nudge => nudge.distance(Point { x: 0.0, y: -3.0 }))
 
 // The most populous regions choose first, and one whose name would cover another's goes without
 // until the map is zoomed in. `size` is how large the words are drawn, where 1 is usual.
@@ -17,24 +23,87 @@ pub fn labels_of(division: Division, size: F64) -> List<Label> {
   for region in division.regions.all {
     if region.towns.size < 3 and not region.treats_anyone() { continue }
     half_width = F64(region.name.char_count()) * letter_width * size / 2.0
-    anchor = if division.scheme == :traveled {
-      seat_of(towns[region.hub])
-    } else {
-      middle_of(region)
-    }
-
-    x = anchor.x.clamp(15.0 + half_width, 735.0 - half_width)
+    anchor = anchor_of(region, division.scheme)
+    x = within_map(anchor.x, half_width)
     shifts = if division.scheme == :traveled { [23.0, -27.0] } else { [0.0, -20.0] }
     choices =
       shifts.map(shift => Label { region, at: Point { x, y: anchor.y + shift * size }, half_width })
-    if choices.first_where(choice => not labels.any(other => overlap(choice, other, size)))
-        is some(label) {
+    if choices.first_where(it => not it.crowds(it.at, labels, size)) is some(label) {
       labels.push(label)
     }
   }
 
   labels
 }
+
+// Returns the labels for a map that has hospitals on it, and perhaps a pin.
+pub fn labels_among(division: Division, hospitals: [Area], pin: Pin?, size: F64) -> List<Label> {
+  (usual, scheme) = (labels_of(division, size), division.scheme)
+  pinned = pin else return moved_clear(usual, scheme, hospitals, [], size)
+  labels = moved_clear(usual, scheme, hospitals, [pinned.head(size)], size)
+  if towns_named_by(labels, scheme).has(pinned.town) { return labels }
+  moved_clear(usual, scheme, hospitals, [pinned.head(size), pinned.name(size)], size)
+}
+
+// Moves each label that covers a hospital or the pin to the nearest clear place. If there's none,
+// it may cover a hospital, but it goes without rather than cover the pin.
+fn moved_clear(
+  labels: [Label],
+  scheme: Scheme,
+  hospitals: [Area],
+  pin: [Area],
+  size: F64,
+) -> List<Label> {
+  var placed = List<Label>()
+  for i, label in labels {
+    if not label.covers(label.at, hospitals + pin, size) {
+      placed.push(label)
+      continue
+    }
+
+    places = ([label.at] + label.other_places(scheme, size)).filter(
+      at => not label.covers(at, pin, size)
+        and not label.crowds(at, placed, size)
+        and not label.crowds(at, labels[i + 1..], size)
+    )
+
+    // A traveled region's label only has to be near its hub. Any other has to be on its own land.
+    clear = places.first_where(
+      at => not label.covers(at, hospitals, size)
+        and (scheme == :traveled or is_in(label.region, at))
+    )
+    at = clear else places.first() else continue
+    placed.push(Label { ..label, at })
+  }
+
+  placed
+}
+
+fn Label.other_places(self, scheme: Scheme, size: F64) -> List<Point> {
+  anchor = anchor_of(@region, scheme)
+  nudges.map(nudge => Point {
+    x: within_map(anchor.x + nudge.x * size, @half_width),
+    y: anchor.y + nudge.y * size,
+  })
+}
+
+// A label has the region's name on one line, and its share on a shorter one.
+fn Label.covers(self, at: Point, areas: [Area], size: F64) -> Bool {
+  name = area_at(at, @half_width, -13.0 * size, 4.0 * size)
+  share = area_at(at, share_width * size / 2.0, 4.0 * size, 18.0 * size)
+  areas.any(area => area.meets(name) or area.meets(share))
+}
+
+fn is_in(region: Region, point: Point) -> Bool {
+  towns.find_min_by(town => seat_of(town).distance(point)) is some(nearest)
+    and region.towns.any(town => town == nearest)
+}
+
+fn anchor_of(region: Region, scheme: Scheme) -> Point {
+  if scheme == :traveled { seat_of(towns[region.hub]) } else { middle_of(region) }
+}
+
+fn within_map(x: F64, half_width: F64) -> F64 { x.clamp(15.0 + half_width, 735.0 - half_width) }
 
 // Returns the towns that these labels name. A traveled region's is beside its hub, and has its
 // name.
@@ -50,7 +119,9 @@ fn middle_of(region: Region) -> Point {
   }
 }
 
-fn overlap(a: Label, b: Label, size: F64) -> Bool {
-  (a.at.x - b.at.x).abs() < a.half_width + b.half_width
-    and (a.at.y - b.at.y).abs() < line_height * size
+fn Label.crowds(self, at: Point, others: [Label], size: F64) -> Bool {
+  others.any(
+    other => (at.x - other.at.x).abs() < @half_width + other.half_width
+      and (at.y - other.at.y).abs() < line_height * size
+  )
 }

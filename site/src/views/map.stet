@@ -2,7 +2,8 @@
 import browser
 import extra/zoomable { Zoom, Zoomable }
 import ../atlas { Division }
-import ../drawing/labels { labels_of, towns_named_by }
+import ../drawing/labels { labels_among, towns_named_by }
+import ../drawing/marks { hospital_areas, hospital_radii }
 import ../drawing/shapes
 import ../made_up/state { towns }
 import ../rules/study { Study }
@@ -39,7 +40,9 @@ pub view StateMap(
   // On a small map the words shrink a little, so that they leave some of it in sight.
   live pixel = min(@km_per_pixel, 1.7) / @zoom.scale
   live has_room_for_names = @pixel < 0.55
-  live labels = labels_of(division, @pixel)
+  live radii = hospital_radii(study, @zoom.scale)
+  live pin = selection.map(it => marks.Pin { town: it.town, is_name_under: @has_room_for_names })
+  live labels = labels_among(division, hospital_areas(@radii), @pin, @pixel)
   live labeled_towns = towns_named_by(@labels, division.scheme)
 
   <div class="frame" on.mount={watch_size(element)}>
@@ -60,7 +63,7 @@ pub view StateMap(
         } else {
           <Flows division={division} study={study} zoom={@zoom.scale}/>
         }
-        <Hospitals study={study} selection={selection} zoom={@zoom.scale}/>
+        <Hospitals radii={@radii} selection={selection} zoom={@zoom.scale}/>
         if @has_room_for_names {
           <TownNames already_named={@labeled_towns} size={@pixel}/>
         }

@@ -3,7 +3,6 @@ import ../atlas { Division }
 import ../drawing/arcs { arcs_of, largest_trip }
 import ../made_up/state { towns }
 import ../rules/counts { flows_of }
-import ../rules/regions { treated_in_each }
 import ../rules/study { Study }
 import ../selection { Selection }
 import ../words
@@ -47,17 +46,13 @@ fn passed_hospitals(selection: Selection?) -> List<Size> {
   chosen.detours.map(detour => detour.nearer)
 }
 
-// A hospital grows with the admissions that it takes. One that offers none of the chosen care
-// is drawn as a plain town.
-pub view Hospitals(study: Study, selection: Selection?, zoom: F64) {
-  live treated = treated_in_each(towns.size, study)
+// A town whose hospital has no radius is drawn as a plain town.
+pub view Hospitals(radii: List<F64?>, selection: Selection?, zoom: F64) {
   live passed = passed_hospitals(selection)
-  live most = F64(max(@treated.max() else 1, 1))
 
   <g class="seats">
     for number, town in towns key number {
-      if town.offers.any(specialty => (study.care.specialty else specialty) == specialty) {
-        radius = (3.2 + 8.0 * (F64(@treated[number]) / @most).sqrt()) / zoom.sqrt()
+      if radii[number] is some(radius) {
         arm = radius * 0.55
         <g class="hospital" transform="translate({town.x} {town.y})" data-hospital={town.name}>
           if @passed.has(number) {

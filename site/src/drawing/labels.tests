@@ -1,0 +1,33 @@
+import ../atlas { Comparison }
+import ../made_up/admissions
+import ../rules/care { Care }
+import ../rules/merging { Goal }
+import ../rules/study { Study }
+import ./marks { hospital_areas, hospital_radii }
+
+test "whichever town is pinned, labels keep off it and each other, and the official ones all stay" {
+  study = Study(towns, admissions.counts_in(2026), Care { specialty: :obstetrics })
+  both = Comparison(2026, 85, study, atlas.merge(study, Goal { target: 85, most_towns: 10 }))
+  hospitals = hospital_areas(hospital_radii(study, 1.0))
+  size = each(0.5, 1.0, 1.4)
+  for town in 0..towns.size {
+    pin = Pin { town, is_name_under: size < 0.55 }
+    for division in [both.traveled, both.official] {
+      labels = labels_among(division, hospitals, pin, size)
+      is_named = towns_named_by(labels, division.scheme).has(town)
+      for i, label in labels {
+        expect not label.covers(label.at, [pin.head(size)], size)
+        expect is_named or not label.covers(label.at, [pin.name(size)], size)
+        expect not label.crowds(label.at, labels[..i], size)
+      }
+
+      expect division.scheme == :traveled or labels.size == 10
+    }
+  }
+}
+
+test "a label that covers nothing stays where it was" {
+  study = Study(towns, admissions.counts_in(2026), Care {})
+  both = Comparison(2026, 70, study, atlas.merge(study, Goal { target: 70, most_towns: 125 }))
+  expect labels_among(both.official, [], none, 1.0) == labels_of(both.official, 1.0)
+}
