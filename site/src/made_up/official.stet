@@ -1,6 +1,6 @@
 // The state's official health regions. They're drawn by distance alone, with no thought for where
 // the hospitals are.
-import ../rules/partition { Partition }
+import ../rules/partition { Partition, pieces_of }
 import ./plane { Point }
 import ./settlements { seat_of }
 import ./state { borders, towns }
@@ -22,7 +22,7 @@ pub table OfficialRegion | label: Str       | x: F64 | y: F64 {
 // Each town's official region.
 pub const assigned: List<OfficialRegion> = spread()
 
-pub const regions: Partition = join_assigned()
+pub const regions: Partition = pieces_of(borders, assigned)
 
 fn OfficialRegion.distance_to(self, town: Size) -> F64 {
   seat_of(towns[town]).distance(Point { x: @x, y: @y })
@@ -51,13 +51,4 @@ fn spread() -> List<OfficialRegion> {
 
 fn OfficialRegion.middle_town(self) -> Int? {
   towns.find_min_by(town => seat_of(town).distance(Point { x: @x, y: @y }))
-}
-
-fn join_assigned() -> Partition {
-  var partition = Partition(towns.size, borders)
-  for border in borders {
-    if assigned[border.a] == assigned[border.b] { partition.join(border.a, border.b) }
-  }
-
-  partition
 }

@@ -15,7 +15,7 @@ spec fn cuts_no_inner_border(side: [Bool], borders: [Border], region_of: [Size])
 }
 
 // Only `new` and `join` can make or change one, so these rules hold for the official regions, the
-// traveled ones and every step of the merging.
+// traveled ones, every step of the merging and any draft.
 pub type Partition { pub readonly borders: List<Border>, pub readonly region_of: List<Size> }
   claim every border in @borders { border.a < @region_of.size and border.b < @region_of.size }
   // Each town is in exactly one region.
@@ -65,6 +65,37 @@ pub fn Partition.join(edit self, joining: Size, joined: Size) {
     town => before[town] == town,
     town => @region_of[town] == town,
   )
+}
+
+// Whether the towns that have the same label are in one piece: a fence that parts two of them has
+// to cut a border between towns whose labels are the same.
+pub spec fn are_joined_up<L: Equal>(borders: [Border], labels: [L]) -> Bool {
+  every side: List<Bool> {
+    if every border in borders {
+      labels.get(border.a) != labels.get(border.b) or side.get(border.a) == side.get(border.b)
+    } {
+      every a, label in labels {
+        every b, other in labels { label != other or side.get(a) == side.get(b) }
+      }
+    }
+  }
+}
+
+// Groups the towns that have the same label, as far as they reach each other without leaving it.
+pub fn pieces_of<L: Equal>(borders: [Border], labels: [L]) -> Partition {
+  require every border in borders { border.a < labels.size and border.b < labels.size }
+  claim result.borders == borders and result.region_of.size == labels.size
+  claim every town, piece in result.region_of { labels[piece] == labels[town] }
+  claim every border in borders {
+    labels[border.a] != labels[border.b] or result.region_of[border.a] == result.region_of[border.b]
+  }
+
+  var partition = Partition(labels.size, borders)
+  for border in borders {
+    if labels[border.a] == labels[border.b] { partition.join(border.a, border.b) }
+  }
+
+  partition
 }
 
 pub fn Partition.touch(self, a: Size, b: Size) -> Bool {

@@ -17,3 +17,8 @@ test "towns touch in both directions, and only across a border" {
   partition = Partition(4, row)
   expect partition.touch(1, 2) and partition.touch(2, 1) and not partition.touch(0, 2)
 }
+
+test "towns with the same label are one piece only if they reach each other" {
+  pieces = pieces_of(row, ["a", "a", "b", "a"])
+  expect pieces.regions().map(id => pieces.towns_in(id)) == [[0, 1], [2], [3]]
+}
