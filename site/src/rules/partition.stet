@@ -106,6 +106,25 @@ pub fn Partition.touch(self, a: Size, b: Size) -> Bool {
   @borders.any(border => border == Border { a, b } or border == Border { a: b, b: a })
 }
 
+// Returns the regions that border any of these towns, and have none of them.
+pub fn Partition.regions_beside(self, towns: [Size]) -> List<Size> {
+  claim every region: Size {
+    result.has(region) == (not towns.any(town => @region_of.get(town) == region)
+      and any border in @borders {
+        (towns.has(border.a) and @region_of[border.b] == region)
+          or (towns.has(border.b) and @region_of[border.a] == region)
+      })
+  }
+
+  var found = List<Size>()
+  for border in @borders {
+    if towns.has(border.a) { found.push_unique(@region_of[border.b]) }
+    if towns.has(border.b) { found.push_unique(@region_of[border.a]) }
+  }
+
+  found.filter(region => not towns.any(town => @region_of.get(town) == region))
+}
+
 pub fn Partition.regions(self) -> List<Size> {
   claim result == range_list(0, @region_of.size).filter(town => @region_of[town] == town)
 
