@@ -5,9 +5,15 @@ import ./partition { Border, Partition, are_joined_up, pieces_of }
 
 pub const longest_name = 40
 
-pub type Name = Text where 1 <= it.char_count() <= longest_name
+pub type Name = Text where 1 <= it.char_count() <= longest_name and unicode.trim(it) == it
 
-pub type Refusal = empty_name | long_name(Text) | name_taken(Text) | in_pieces(regions: List<Name>) | cuts_off(towns: List<Size>) | not_next_door
+pub type Refusal =
+  | empty_name
+  | long_name(Text)
+  | name_taken(Text)
+  | in_pieces(regions: List<Name>)
+  | cuts_off(towns: List<Size>)
+  | not_next_door
 
 // An accented letter counts as one character, however it was typed.
 pub fn name_from(typed: Str) -> Name fails Refusal {

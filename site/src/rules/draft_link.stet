@@ -1,0 +1,54 @@
+// A draft as a short text that's safe in an address.
+import codec
+import crc
+import json { Json }
+import ./draft { Draft, Name }
+import ./partition { Border }
+
+// Each name is written once, and `regions` has the place of each town's among them.
+data Packed { names: List<Name>, regions: List<Size> }
+
+Packed is Json
+
+// It begins with a checksum, or one changed letter could move a town without anyone's noticing.
+pub fn write_link(draft: Draft) -> Text {
+  body = json.encode(pack(draft.names))
+  var bytes = List<u8>()
+  bytes.put_be32(crc.crc32(0, body))
+  bytes.extend(body)
+  codec.base64_url(bytes)
+}
+
+// Returns none if the link is damaged.
+pub fn read_link(town_count: Size, borders: [Border], link: Str) -> Draft? {
+  require every border in borders { border.a < town_count and border.b < town_count }
+  claim if result is some(draft) {
+    draft.names.size == town_count and draft.partition.borders == borders
+  }
+
+  bytes = try codec.from_base64_exact(link, codec.base64_url_safe)
+  checksum = try bytes.be32(0)
+  if checksum != crc.crc32(0, bytes[4..]) { return none }
+  names = try unpack(try json.try_decode<Packed>(try bytes[4..].utf8()))
+  if names.size != town_count { return none }
+  Draft(borders, names) catch _ { return none }
+}
+
+fn pack(names: [Name]) -> Packed {
+  var packed = Packed { names: [], regions: [] }
+  for name in names {
+    if packed.names.find(name) is some(place) {
+      packed.regions.push(Size(place))
+    } else {
+      packed.regions.push(packed.names.size)
+      packed.names.push(name)
+    }
+  }
+
+  packed
+}
+
+fn unpack(packed: Packed) -> List<Name>? {
+  if packed.regions.any(place => place >= packed.names.size) { return none }
+  packed.regions.map(place => packed.names[place])
+}
