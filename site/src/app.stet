@@ -4,6 +4,7 @@ import extra/data_table { Query }
 import widgets/tooltips { Tooltips }
 import ./atlas { Comparison, Scheme }
 import ./dataset
+import ./drafts
 import ./made_up/state { towns }
 import ./rules/care { Care, Specialty, Urgency }
 import ./rules/study { Study }
@@ -11,6 +12,7 @@ import ./selection { Lens, Selection }
 import ./views/controls {
   GoalSliders, Limit, SpecialtyPicker, Target, UrgencyPicker, goal_of, no_limit,
 }
+import ./views/draft_bar { DamagedLink, DraftButtons }
 import ./views/masthead { Masthead }
 import ./views/method { Method }
 import ./views/overview { Overview }
@@ -39,10 +41,11 @@ view Page(
   live goal = goal_of(@target, @limit)
   live study = Study(towns, @counts, Care { specialty: @specialty, urgency: @urgency })
   live merging = atlas.merge(@study, @goal)
-  live comparison = Comparison(@shown_year, @target, @study, @merging)
+  live comparison = Comparison(@shown_year, @target, @study, @merging, drafts.current)
+  live shown_scheme = if @comparison.has(@scheme) { @scheme } else { Scheme.traveled }
   live selection = towns
     .find_where(it => it.name == @town)
-    .map(number => Selection(number, @lens, @comparison, @scheme))
+    .map(number => Selection(number, @lens, @comparison, @shown_scheme))
 
   task clear_spotlight {
     restart on @selection
@@ -61,6 +64,17 @@ view Page(
     Window.scroll_into_view("details")
   }
 
+  fn start_draft() {
+    drafts.replace(@comparison.by(@shown_scheme).to_draft())
+    @scheme = :draft
+    Window.focus("map-draft")
+  }
+
+  fn dismiss_damage() {
+    drafts.drop_damaged()
+    @scheme = @shown_scheme
+  }
+
   fn list_bypasses() {
     (@sheet, @bypass_query) = (:bypasses, Query {})
     Window.focus("tables")
@@ -68,7 +82,13 @@ view Page(
   }
 
   <div on.keydown.escape={if not event.in_text_field and not has_open_menu() { @town = "" }}>
-    <Masthead year={@shown_year} on.year={@year = value}/>
+    <Masthead year={@shown_year} on.year={@year = value}>
+      <DraftButtons can_start={@shown_scheme != :draft} on.start={start_draft()}/>
+    </Masthead>
+    // A link that asks for the draft and has none has lost its end.
+    if drafts.is_damaged or @scheme != @shown_scheme {
+      <DamagedLink on.dismiss={dismiss_damage()}/>
+    }
     <main>
       <div class="workbench">
         <section class="controls" aria-label="Choices">
@@ -85,9 +105,10 @@ view Page(
           comparison={@comparison}
           merging={@merging}
           selection={@selection}
-          scheme={edit @scheme}
+          scheme={@shown_scheme}
           overlay={edit @overlay}
-          on.select={select(@scheme, value)}
+          on.scheme={@scheme = value}
+          on.select={select(@shown_scheme, value)}
         />
         <aside id="details" class="panel" aria-label="Details" tabindex="-1">
           if @selection is some(selection) {
@@ -104,7 +125,11 @@ view Page(
           }
         </aside>
       </div>
-      <SideBySide comparison={@comparison} on.select={reveal_region(value.0, value.1)}/>
+      <SideBySide
+        comparison={@comparison}
+        scheme={if @shown_scheme == :draft { :draft } else { :traveled }}
+        on.select={reveal_region(value.0, value.1)}
+      />
       <Tables
         comparison={@comparison}
         most_towns={@goal.most_towns}

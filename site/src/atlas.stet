@@ -2,6 +2,7 @@
 import ./drawing/colors { colors_of }
 import ./made_up/official
 import ./made_up/state { borders, towns }
+import ./rules/draft { Draft, name_from }
 import ./rules/flows { Percent }
 import ./rules/merging { Goal, Merging, are_all_allowed, is_settled, merge_towns }
 import ./rules/partition { Partition }
@@ -11,8 +12,10 @@ import ./rules/study { Study }
 pub table Scheme | label: Str {
   traveled       | "As traveled"
   official       | "Official"
+  draft          | "Draft"
 }
 
+// The map that this one is compared with.
 pub fn Scheme.other(self) -> Scheme {
   if self == :official { :traveled } else { :official }
 }
@@ -44,25 +47,50 @@ fn as_official(study: Study, target: Percent) -> Division {
   Division { scheme: :official, colors: colors_of(regions), regions }
 }
 
+pub fn as_drafted(draft: Draft, study: Study, target: Percent) -> Division {
+  claim result.scheme == :draft and result.regions.partition == draft.partition
+  claim tells_of(result.regions, study, target)
+
+  regions = describe(draft.partition, towns, draft.names.map(name => Text(name)), study, target)
+  Division { scheme: :draft, colors: colors_of(regions), regions }
+}
+
+pub fn Division.to_draft(self) -> Draft {
+  Draft(borders, List.filled_by(towns.size, town => name_from(@regions.of(town).name))) catch _ {
+    panic("a map's regions are connected, and have names of their own")
+  }
+}
+
 // The number in the name of a town's color class.
 pub fn Division.paint(self, town: Size) -> Int { @colors[town] else -1 }
 
-// Both maps, for one kind of care in one year.
+// The maps, for one kind of care in one year.
 pub type Comparison {
   pub readonly year: Int,
   pub readonly target: Percent,
   pub readonly study: Study,
   pub readonly traveled: Division,
   pub readonly official: Division,
+  pub readonly draft: Division?,
 }
-  // The two maps are judged by the same counts and the same target.
+  // The maps are judged by the same counts and the same target.
   claim @traveled.scheme == :traveled and tells_of(@traveled.regions, @study, @target)
   claim @official.scheme == :official and tells_of(@official.regions, @study, @target)
+  claim if @draft is some(drafted) {
+    drafted.scheme == :draft and tells_of(drafted.regions, @study, @target)
+  }
 
-pub fn Comparison.new(year: Int, target: Percent, study: Study, merging: Merging) -> Comparison {
+pub fn Comparison.new(
+  year: Int,
+  target: Percent,
+  study: Study,
+  merging: Merging,
+  draft: Draft? = none,
+) -> Comparison {
   claim result.year == year and result.target == target and result.study == study
   claim result.traveled.regions.partition == merging.outcome
   claim result.official.regions.partition == official.regions
+  claim result.draft?.regions.partition == draft?.partition
 
   Comparison {
     year,
@@ -70,12 +98,19 @@ pub fn Comparison.new(year: Int, target: Percent, study: Study, merging: Merging
     study,
     traveled: as_traveled(merging.outcome, study, target),
     official: as_official(study, target),
+    draft: draft.map(it => as_drafted(it, study, target)),
   }
 }
 
-pub fn Comparison.by(self, scheme: Scheme) -> read Division {
-  claim result.scheme == scheme and (result == @official or result == @traveled)
+pub fn Comparison.has(self, scheme: Scheme) -> Bool { scheme != :draft or @draft is not none }
 
+pub fn Comparison.schemes(self) -> List<Scheme> { Scheme.all.filter(scheme => @has(scheme)) }
+
+pub fn Comparison.by(self, scheme: Scheme) -> read Division {
+  require @has(scheme)
+  claim result.scheme == scheme and (result == @official or result == @traveled or result == @draft)
+
+  if scheme == :draft and @draft is some(drafted) { return drafted }
   if scheme == :official { @official } else { @traveled }
 }
 

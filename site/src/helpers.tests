@@ -55,3 +55,31 @@ pub fn towns_in(region: OfficialRegion) -> List<Int> {
 pub fn number_of(name: Str) -> Size {
   towns.find_where(town => town.name == name) else panic("no town has that name")
 }
+
+// Opens the page with a fresh draft of the official map. `choices` go on the end of its query.
+pub fn open_official_draft(choices: Str = "") -> BrowserTab {
+  tab = open_tab("/?scheme=official{choices}")
+  tab.click("Start a draft")
+  tab
+}
+
+// Each town's region on the large map, whichever that is.
+pub fn drawn_regions(tab: BrowserTab) -> List<Text> {
+  towns.map(
+    town => tab.attribute(css(`.map [data-town="` + town.name + `"]`), "data-region") else ""
+  )
+}
+
+// How many regions the draft's list has and how many it marks, with the totals under it.
+pub fn draft_summary(tab: BrowserTab) -> (Int, Int, Text) {
+  if tab.is_visible("Whole state") { tab.click("Whole state") }
+  (
+    tab.count(css(".list-draft .region")),
+    tab.count(css(".list-draft .region.missed")),
+    tab.texts(css(".list-draft .balance")).join(""),
+  )
+}
+
+pub fn totals(admissions: Str) -> Text {
+  "Between regions, {admissions} sent = {admissions} received"
+}

@@ -6,7 +6,9 @@ import ./rules/merging { Goal }
 // The claims say nothing of a call that panics, and this measures without `km_to`.
 test "on the made-up counts, every region can be selected, and its detours name the nearest hospital" {
   study = Study(towns, admissions.counts_in(2026), Care { urgency: :elective })
-  both = Comparison(2026, 80, study, atlas.merge(study, Goal { target: 80, most_towns: 15 }))
+  merging = atlas.merge(study, Goal { target: 80, most_towns: 15 })
+  draft = atlas.as_traveled(merging.after(100), study, 80).to_draft()
+  both = Comparison(2026, 80, study, merging, draft)
   for scheme in Scheme.all {
     var listed = 0
     for region in both.by(scheme).regions.all {

@@ -1,4 +1,4 @@
-// A chart of ribbons from the official regions to the traveled ones, each as thick as the towns
+// A chart of ribbons from the official regions to those of another map, each as thick as the towns
 // that the two share.
 import ../made_up/state { towns }
 import ../rules/regions { Region, Regions }
@@ -13,12 +13,12 @@ pub data Block { region: Region, top: F64, height: F64 }
 pub data Ribbon { from: Region, to: Region, towns: Size, left_top: F64, right_top: F64 }
 pub data Chart { left: List<Block>, right: List<Block>, ribbons: List<Ribbon> }
 
-pub fn chart_of(official: Regions, traveled: Regions) -> Chart {
-  (left, right) = (stack(official), stack(traveled))
+pub fn chart_of(official: Regions, others: Regions) -> Chart {
+  (left, right) = (stack(official), stack(others))
   var ribbons = List<Ribbon>()
   var right_tops = right.map(block => block.top)
   for from in left {
-    shared = overlaps(from.region, traveled)
+    shared = overlaps(from.region, others)
     var left_top = from.top
     for place, to in right {
       overlap = shared.first_where(it => it.other.id == to.region.id) else continue

@@ -109,8 +109,8 @@ pub fn Partition.touch(self, a: Size, b: Size) -> Bool {
 // Returns the regions that border any of these towns, and have none of them.
 pub fn Partition.regions_beside(self, towns: [Size]) -> List<Size> {
   claim every region: Size {
-    result.has(region) == (not towns.any(town => @region_of.get(town) == region)
-      and any border in @borders {
+    result.has(region)
+      == (not towns.any(town => @region_of.get(town) == region) and any border in @borders {
         (towns.has(border.a) and @region_of[border.b] == region)
           or (towns.has(border.b) and @region_of[border.a] == region)
       })

@@ -144,9 +144,9 @@ pub fn overlaps(region: Region, others: Regions) -> List<Overlap> {
     .sorted_by(overlap => -overlap.towns.size)
 }
 
-// Counts the towns whose traveled region has its main hospital outside their official region.
-pub fn towns_led_from_outside(traveled: Regions, official: Regions) -> Int {
-  traveled.all
+// Counts the towns whose region on another map has its main hospital outside their official region.
+pub fn towns_led_from_outside(others: Regions, official: Regions) -> Int {
+  others.all
     .filter(region => region.treats_anyone())
     .sum(region => region.towns.count(town => not official.are_together(town, region.hub)))
 }

@@ -1,11 +1,12 @@
-// The top of the page, with the choice of year and of the counts themselves.
+// The top of the page, with the choice of year and of the counts themselves. `children` go beside
+// those.
 import icons { Icon }
 import uploads { DropZone, FileButton }
 import widgets/dialog { Dialog }
 import ../dataset
 import ../made_up/state
 
-pub view Masthead(year: Int, on.year: Int) {
+pub view Masthead(year: Int, on.year: Int, children: view()) {
   var is_choosing_file = false
 
   <header class="masthead">
@@ -21,6 +22,7 @@ pub view Masthead(year: Int, on.year: Int) {
       </p>
     </hgroup>
     <div class="row">
+      children()
       <select aria-label="Year" value={year} on.change={on.year(value)}>
         for choice in dataset.years { <option value={choice}>"{choice}"</option> }
       </select>

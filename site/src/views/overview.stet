@@ -1,4 +1,4 @@
-// The whole state: how the official regions compare with the traveled ones.
+// The whole state: how the official regions compare with the traveled ones and the draft.
 import ../atlas { Comparison, Division, Scheme }
 import ../rules/flows { Percent }
 import ../rules/regions { Region }
@@ -25,7 +25,7 @@ pub view Overview(comparison: Comparison, on.select: (Scheme, Size)) {
   </header>
   if @total > 0 {
     <p class="hint">"Select a region to see where its patients go."</p>
-    for scheme in Scheme.all {
+    for scheme in [Scheme.draft, :traveled, :official] if comparison.has(scheme) {
       <RegionList
         division={comparison.by(scheme)}
         target={comparison.target}

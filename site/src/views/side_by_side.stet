@@ -1,4 +1,4 @@
-// The two maps next to each other, with ribbons that follow the towns from one to the other.
+// Two maps next to each other, with ribbons that follow the towns from one to the other.
 import ../atlas { Comparison, Division, Scheme }
 import ../drawing/labels { labels_of }
 import ../drawing/ribbons { Block, chart_height, chart_of }
@@ -10,21 +10,23 @@ const label_size = 1.65
 const ribbons_start = 112.0
 const ribbons_end = 288.0
 
-pub view SideBySide(comparison: Comparison, on.select: (Scheme, Size)) {
-  live strays = towns_led_from_outside(comparison.traveled.regions, comparison.official.regions)
+// `scheme` is the map that's set beside the official one.
+pub view SideBySide(comparison: Comparison, scheme: Scheme, on.select: (Scheme, Size)) {
+  live other = comparison.by(scheme)
+  live strays = towns_led_from_outside(@other.regions, comparison.official.regions)
 
   <section class="sheet side-by-side">
     <header>
       <p class="eyebrow">{comparison.title()}</p>
-      <h2>"From the official map to the traveled one"</h2>
+      <h2>"From the official map to the {scheme.name} one"</h2>
       <p class="strays">
-        "For {@strays} of the {towns.size} towns, the main hospital of their traveled region is outside their official region."
+        "For {@strays} of the {towns.size} towns, the main hospital of their {scheme.name} region is outside their official region."
       </p>
     </header>
     <div class="figures">
       <SmallMap division={comparison.official} on.select={on.select((:official, value))}/>
-      <Ribbons comparison={comparison}/>
-      <SmallMap division={comparison.traveled} on.select={on.select((:traveled, value))}/>
+      <Ribbons official={comparison.official} other={@other}/>
+      <SmallMap division={@other} on.select={on.select((scheme, value))}/>
     </div>
   </section>
 }
@@ -44,8 +46,8 @@ view SmallMap(division: Division, on.select: Size) {
   </figure>
 }
 
-view Ribbons(comparison: Comparison) {
-  live chart = chart_of(comparison.official.regions, comparison.traveled.regions)
+view Ribbons(official: Division, other: Division) {
+  live chart = chart_of(official.regions, other.regions)
 
   <figure>
     <svg
@@ -56,16 +58,16 @@ view Ribbons(comparison: Comparison) {
     >
       for ribbon in @chart.ribbons key (ribbon.from.id, ribbon.to.id) {
         <path
-          class="ribbon color-{comparison.traveled.paint(ribbon.to.hub)}"
+          class="ribbon color-{other.paint(ribbon.to.hub)}"
           d={ribbon.path(ribbons_start, ribbons_end)}
           data-tip="{ribbon.towns.with_noun("town", "towns")} of {ribbon.from.name} in {ribbon.to.name}"
         />
       }
       for block in @chart.left key block.region.id {
-        <Post block={block} division={comparison.official}/>
+        <Post block={block} division={official}/>
       }
       for block in @chart.right key block.region.id {
-        <Post block={block} division={comparison.traveled}/>
+        <Post block={block} division={other}/>
       }
     </svg>
     <figcaption>"A thicker ribbon carries more towns."</figcaption>

@@ -11,18 +11,19 @@ pub view Stage(
   comparison: Comparison,
   merging: Merging,
   selection: Selection?,
-  edit scheme: Scheme,
+  scheme: Scheme,
   edit overlay: Bool,
+  on.scheme: Scheme,
   on.select: Size,
 ) {
   live replay = playback(merging, comparison)
 
   // The panel tells of the finished regions, so nothing is selected on a map that's partway there.
   live shown_selection = if @replay.division is none { selection } else { none }
-  live overlaid: Scheme? = if @overlay { @scheme.other() } else { none }
+  live overlaid: Scheme? = if @overlay { scheme.other() } else { none }
 
   task end_replay {
-    restart on @scheme, selection
+    restart on scheme, selection
 
     @replay.finish()
   }
@@ -34,36 +35,45 @@ pub view Stage(
 
   <section class="stage" aria-label="Map">
     <div class="toolbar">
-      <MapSwitch scheme={edit @scheme} overlay={edit @overlay}/>
+      <MapSwitch
+        choices={comparison.schemes()}
+        scheme={scheme}
+        overlay={edit @overlay}
+        on.choose={on.scheme(value)}
+      />
       <div class="search"><TownSearch on.pick={select(value)}/></div>
     </div>
     <StateMap
-      division={@replay.division else comparison.by(@scheme)}
+      division={@replay.division else comparison.by(scheme)}
       overlay={@overlaid.map(other => copy comparison.by(other))}
       study={comparison.study}
       selection={@shown_selection}
       on.select={select(value)}
     />
     <MapKey lens={@shown_selection?.lens} overlay={@overlaid}/>
-    if @scheme == :traveled {
-      <ReplayBar replay={@replay}/>
-    } else {
-      <p class="fixed">
+    match scheme {
+      :traveled => <ReplayBar replay={@replay}/>
+      :official => <p class="fixed">
         "The official regions are the same for every kind of care, and beds are allocated by them."
+      </p>
+      :draft => <p class="fixed">
+        "The draft's regions stay the same whatever the year, care, target or size limit."
       </p>
     }
   </section>
 }
 
-view MapSwitch(edit scheme: Scheme, edit overlay: Bool) {
+view MapSwitch(choices: List<Scheme>, scheme: Scheme, edit overlay: Bool, on.choose: Scheme) {
   <div class="segmented" role="group" aria-label="Map">
-    for choice in Scheme.all {
-      <button aria-pressed={@scheme == choice} on.click={@scheme = choice}>{choice.label}</button>
+    for choice in choices {
+      <button id="map-{choice.name}" aria-pressed={scheme == choice} on.click={on.choose(choice)}>
+        {choice.label}
+      </button>
     }
   </div>
   <label class="overlay-switch">
     <input type="checkbox" role="switch" checked={edit @overlay}/>
-    "Overlay {@scheme.other().name} lines"
+    "Overlay {scheme.other().name} lines"
   </label>
 }
 
