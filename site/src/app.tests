@@ -1,5 +1,5 @@
 import test_tabs { css, open_tab, role, wait }
-import ./helpers { click_town, region_of }
+import ./helpers { click_town, open_official_draft, region_of }
 import ./made_up/admissions
 
 with test_tabs
@@ -70,7 +70,12 @@ test "Escape closes each popup by itself, and a second one goes back to the whol
   set_time_limit(2m)
   var popups = 0
   for sheet in Sheet.all {
-    tab = open_tab("/?sheet={sheet.name}")
+    tab = if sheet == :draft {
+      open_official_draft("&sheet=draft")
+    } else {
+      open_tab("/?sheet={sheet.name}")
+    }
+
     for opener in tab.texts(css("[popovertarget]")) + ["Open counts"] {
       click_town(tab, "Umburana")
       tab.click(css(".masthead button, [popovertarget]", text: opener))
@@ -83,8 +88,8 @@ test "Escape closes each popup by itself, and a second one goes back to the whol
     }
   }
 
-  // The dialog is on all four sheets, and the tables have four menus between them.
-  expect popups == 8
+  // The dialog is on all five sheets, and the tables have four menus between them.
+  expect popups == 9
 }
 
 test "with nothing to close, Escape goes back to the whole state from every part of the page" {

@@ -52,14 +52,17 @@ fn net_beds(bed_days: Balance) -> Int {
 expect net_beds(Balance { sent: 183 }) == -1 and net_beds(Balance { sent: 182 }) == 0
 expect net_beds(Balance { kept: 900, sent: 10, received: 193 }) == 1
 
+// `draft` and `draft_status` are empty if there's no draft.
 pub data TownRow {
   town: Text,
   residents: Int,
   offers: Text,
   official: Text,
   traveled: Text,
+  draft: Text,
   official_status: Text,
   traveled_status: Text,
+  draft_status: Text,
 }
 
 pub TownRow is Fields
@@ -75,26 +78,34 @@ pub fn town_rows(comparison: Comparison) -> List<TownRow> {
     },
     official: comparison.official.regions.of(number).name,
     traveled: comparison.traveled.regions.of(number).name,
+    draft: comparison.draft.map(it => copy it.regions.of(number).name) else "",
     official_status: status_of(comparison.official.regions.of(number)),
     traveled_status: status_of(comparison.traveled.regions.of(number)),
+    draft_status: comparison.draft.map(it => status_of(it.regions.of(number))) else "",
   })
 }
 
 // The file is read away from the maps, so it has to carry their marks.
 pub fn towns_as_csv(comparison: Comparison) -> Text {
   var writer = csv.Writer.for_people(',')
-  writer.write_row([
+  headings: List<Text> = [
     "town", "residents", "official region", "traveled region", "official status", "traveled status",
-  ])
+    "draft region", "draft status",
+  ]
+  width = if comparison.has(:draft) { headings.size } else { headings.size - 2 }
+  writer.write_row(headings[..width])
   for row in town_rows(comparison).sorted_by(it => it.town) {
-    writer.write_row([
+    cells: List<Text> = [
       row.town,
       "{row.residents}",
       row.official,
       row.traveled,
       row.official_status,
       row.traveled_status,
-    ])
+      row.draft,
+      row.draft_status,
+    ]
+    writer.write_row(cells[..width])
   }
 
   "\u{feff}{writer.take_text()}"

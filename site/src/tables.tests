@@ -1,6 +1,6 @@
 import test_tabs { BrowserTab, css, open_tab, wait }
 import ./app
-import ./helpers { attributes, header, open_file, open_small_year, towns_in }
+import ./helpers { attributes, header, open_file, open_official_draft, open_small_year, towns_in }
 import ./made_up/state { towns }
 
 with test_tabs
@@ -177,4 +177,31 @@ test "all that the map's tooltips say of the towns is in their table" {
   }
 
   expect told.sorted() == attributes(tab, ".map .town", "data-tip")
+}
+
+test "a draft has a table of its regions, which leads to its map" {
+  tab = open_small_year("/?scheme=official&sheet=draft")
+  official = tab.texts(css(".tables tbody tr"))
+  expect official.size == 10 and not tab.is_visible("Draft regions")
+  tab.click("Start a draft")
+  expect tab.texts(css(".tables tbody tr")) == official
+  tab.click("As traveled")
+  tab.click("Start a draft")
+  expect tab.texts(css(".tables tbody tr > :nth-child(7)")).sorted() == ["141", "50"]
+  tab.click("Official")
+  tab.click(css(".tables td button", text: "Santa Iolanda"))
+  expect tab.texts(css(".panel h2")) == ["Santa Iolanda"] and tab.count(css(".map.draft")) == 1
+}
+
+test "a draft has a column in the table of towns, and in its download" {
+  tab = open_official_draft("&sheet=towns")
+  tab.type(css(".tables input[type=search]"), "Jacitinã")
+  wait(1s)
+  expect cells(tab, 1)[2..] == ["Chapada", "Santa Iolanda", "Chapada", "No hospital"]
+  tab.click("Download all towns")
+  lines = tab.downloads()[0].text().lines()
+  expect lines[0].ends_with(",traveled status,draft region,draft status")
+  expect lines.count(
+    line => line.starts_with("Jacitinã,") and line.ends_with(",Missed,Met,Chapada,Missed")
+  ) == 1
 }

@@ -11,6 +11,7 @@ import ../selection { Selection }
 pub table Sheet | label: Str {
   official      | "Official regions"
   traveled      | "Traveled regions"
+  draft         | "Draft regions"
   towns         | "Towns"
   bypasses      | "Bypassing trips"
 }
@@ -23,6 +24,9 @@ pub view Tables(
   edit bypass_query: Query,
   on.select: (Scheme, Size),
 ) {
+  live sheets = Sheet.all.filter(it => it != :draft or comparison.has(:draft))
+  live shown_sheet = if @sheets.has(@sheet) { @sheet } else { Sheet.official }
+
   <section id="tables" class="sheet tables" tabindex="-1">
     <header>
       <p class="eyebrow">{comparison.title()}</p>
@@ -32,14 +36,14 @@ pub view Tables(
       id="sheets"
       class="sheets"
       aria-label="Tables"
-      items={Sheet.all}
-      selected={@sheet}
+      items={@sheets}
+      selected={@shown_sheet}
       on.select={@sheet = value}
     >
       view label(tab) { {tab.label} }
     </tabs.Tabs>
     <tabs.Panel id="sheets">
-      match @sheet {
+      match @shown_sheet {
         :official => <RegionTable
           comparison={comparison}
           scheme={:official}
@@ -49,6 +53,11 @@ pub view Tables(
           comparison={comparison}
           scheme={:traveled}
           on.select={on.select((:traveled, value))}
+        />
+        :draft => <RegionTable
+          comparison={comparison}
+          scheme={:draft}
+          on.select={on.select((:draft, value))}
         />
         :towns => <TownTable comparison={comparison} most_towns={most_towns}/>
         :bypasses => <DetourTable
@@ -104,8 +113,9 @@ view TownTable(comparison: Comparison, most_towns: Size) {
     column("residents", "Residents"),
     column("official", "Official region", filter: true),
     column("traveled", "Traveled region", filter: true),
+    column("draft", "Draft region", filter: true),
     column("offers", "Hospital offers"),
-  ]
+  ].filter(it => it.field != "draft" or comparison.has(:draft))
   live table =
     data_table.table(town_rows(comparison), row => row.town, @columns, default_sort: "town")
 
@@ -116,9 +126,18 @@ view TownTable(comparison: Comparison, most_towns: Size) {
     Files.download(Files.from_bytes(name, "text/csv", towns_as_csv(comparison)))
   }
 
-  <p class="note">"Each town is in one official region and one traveled region."</p>
+  <p class="note">
+    if comparison.has(:draft) {
+      "Each town is in one official region, one traveled region and one draft region."
+    } else {
+      "Each town is in one official region and one traveled region."
+    }
+  </p>
   <DataTable table={@table} label="Towns" cards={false}>
-    view cell(row, field) { {grouped(@table.cell_text(row, field))} }
+    view cell(row, field) {
+      // A draft region's name may look like a number.
+      if field == "residents" { {row.residents.with_commas()} } else { {@table.cell_text(row, field)} }
+    }
     view buttons() {
       <button on.click={download()}><Icon name={icons.download}/>"Download all towns"</button>
     }
