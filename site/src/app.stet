@@ -65,9 +65,20 @@ view Page(
   }
 
   fn start_draft() {
-    drafts.replace(@comparison.by(@shown_scheme).to_draft())
+    drafts.replace(@comparison.by(@shown_scheme).to_draft(), "Started from the {@shown_scheme.name} map.")
     @scheme = :draft
     Window.focus("map-draft")
+  }
+
+  fn undo() {
+    drafts.undo()
+    if drafts.current is not none {
+      @scheme = :draft
+    } else if @scheme == :draft {
+      @scheme = :traveled
+    }
+
+    if not drafts.can_undo { Window.focus("map-{@scheme.name}") }
   }
 
   fn dismiss_damage() {
@@ -83,7 +94,7 @@ view Page(
 
   <div on.keydown.escape={if not event.in_text_field and not has_open_menu() { @town = "" }}>
     <Masthead year={@shown_year} on.year={@year = value}>
-      <DraftButtons can_start={@shown_scheme != :draft} on.start={start_draft()}/>
+      <DraftButtons can_start={@shown_scheme != :draft} on.start={start_draft()} on.undo={undo()}/>
     </Masthead>
     // A link that asks for the draft and has none has lost its end.
     if drafts.is_damaged or @scheme != @shown_scheme {

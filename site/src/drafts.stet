@@ -1,11 +1,18 @@
 // The planner's draft. It's kept after the address's #, which no server is sent, so none can refuse
 // a draft for its length.
 import router
+import extra/undo { History }
 import ./made_up/state { borders, towns }
 import ./rules/draft { Draft }
 import ./rules/draft_link { read_link, write_link }
 
-live link: Text? = router.fragment().strip_prefix("draft=").map(it => Text(it))
+live link_in_address: Text? = router.fragment().strip_prefix("draft=").map(it => Text(it))
+
+var link: Text? = @link_in_address
+var history = History<Draft?>.new(max_steps: Size.max_items())
+
+// What the last step did, in a sentence.
+pub var news = ""
 
 pub live current: Draft? = if @link is some(text) {
   read_link(towns.size, borders, text)
@@ -14,14 +21,34 @@ pub live current: Draft? = if @link is some(text) {
 }
 
 pub live is_damaged = @link is not none and @current is none
+pub live can_undo = @history.can_undo()
 
-pub fn replace(draft: Draft) { put_in_address(write_link(draft)) }
+// A link that's pasted in doesn't load the page again if it differs only in its draft.
+task follow_address {
+  restart on @link_in_address
 
-pub fn drop_damaged() {
-  if @is_damaged { put_in_address(none) }
+  if @link_in_address == @link { return }
+  @history.record(@current)
+  (@link, @news) = (copy @link_in_address, "")
 }
 
-fn put_in_address(text: Text?) {
+// Makes one step, for Undo to take back.
+pub fn replace(draft: Draft, news: Str) {
+  @history.record(@current)
+  keep(write_link(draft), news)
+}
+
+pub fn undo() {
+  var draft = copy @current
+  if @history.undo(edit draft) { keep(draft.map(write_link), "One step was undone.") }
+}
+
+pub fn drop_damaged() {
+  if @is_damaged { keep(none, "") }
+}
+
+fn keep(text: Text?, news: Str) {
+  (@link, @news) = (copy text, Text(news))
   address: Href = if text is some(kept) { "/#draft={kept}" } else { "/" }
   router.replace(router.with_current_query(address))
 }

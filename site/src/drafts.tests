@@ -1,4 +1,4 @@
-import test_tabs { css, open_tab, role }
+import test_tabs { css, open_tab, role, wait }
 import ./helpers {
   attributes, click_town, draft_summary, drawn_regions, open_official_draft, open_small_year,
   totals,
@@ -80,4 +80,43 @@ test "a damaged link keeps its other choices, with a notice and no draft" {
   expect not tab.is_visible("Draft") and tab.has_text(css(".about"), "As traveled")
   tab.click("Dismiss")
   expect tab.count(role(:alert)) == 0 and tab.address() == "/?specialty=cardiology&town=Umburana"
+}
+
+test "Undo takes back the replacing of a draft, and then its start" {
+  tab = open_official_draft()
+  first = tab.address()
+  tab.click("As traveled")
+  tab.click("Start a draft")
+  tab.click("Official")
+  tab.click("Undo")
+  expect tab.address() == first and draft_summary(tab) == (10, 5, totals("69,799"))
+  tab.click("Undo")
+  expect tab.address() == "/" and tab.is_focused("As traveled")
+  expect not tab.is_visible("Draft") and not tab.is_visible("Undo") and tab.count(role(:alert)) == 0
+}
+
+test "Undo goes back only as far as the page's loading" {
+  tab = open_official_draft()
+  tab.reload()
+  expect tab.is_disabled("Undo")
+  tab.click("As traveled")
+  tab.click("Start a draft")
+  tab.click("Undo")
+  expect tab.is_disabled("Undo") and draft_summary(tab) == (10, 5, totals("69,799"))
+}
+
+test "a link that's pasted over the draft replaces it, as a step that Undo takes back" {
+  tab = open_official_draft()
+  official = tab.address()
+  tab.click("As traveled")
+  tab.click("Start a draft")
+  tab.visit(official)
+  wait(1s)
+  expect draft_summary(tab) == (10, 5, totals("69,799"))
+  tab.visit("/?scheme=draft#draft=xyz")
+  wait(1s)
+  expect tab.has_text(role(:alert), "damaged") and not tab.is_visible("Draft")
+  tab.click("Undo")
+  tab.click("Undo")
+  expect draft_summary(tab) == (7, 0, totals("43,762"))
 }

@@ -1,8 +1,9 @@
 // What can be done with the draft as a whole.
 import icons { Icon }
+import ../drafts
 
 // The draft can't be started from itself.
-pub view DraftButtons(can_start: Bool, on.start) {
+pub view DraftButtons(can_start: Bool, on.start, on.undo) {
   <div class="row" role="group" aria-label="Drafts">
     <button
       disabled={not can_start}
@@ -11,6 +12,11 @@ pub view DraftButtons(can_start: Bool, on.start) {
     >
       <Icon name={icons.pencil}/>"Start a draft"
     </button>
+    if drafts.current is not none or drafts.can_undo {
+      <button disabled={not drafts.can_undo} on.click={on.undo()}>
+        <Icon name={icons.undo_2}/>"Undo"
+      </button>
+    }
   </div>
 }
 

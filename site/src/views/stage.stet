@@ -1,5 +1,6 @@
 // The map, with the controls above it and the key below.
 import ../atlas { Comparison, Scheme }
+import ../drafts
 import ../drawing/arcs { most_arcs }
 import ../rules/merging { Merging }
 import ../selection { Lens, Selection }
@@ -57,7 +58,8 @@ pub view Stage(
         "The official regions are the same for every kind of care, and beds are allocated by them."
       </p>
       :draft => <p class="fixed">
-        "The draft's regions stay the same whatever the year, care, target or size limit."
+        <strong role="status">{drafts.news}</strong>
+        " Select a town to edit the draft. The choices change its figures, and never its regions."
       </p>
     }
   </section>
