@@ -65,7 +65,10 @@ view Page(
   }
 
   fn start_draft() {
-    drafts.replace(@comparison.by(@shown_scheme).to_draft(), "Started from the {@shown_scheme.name} map.")
+    drafts.replace(
+      @comparison.by(@shown_scheme).to_draft(),
+      "Started from the {@shown_scheme.name} map.",
+    )
     @scheme = :draft
     Window.focus("map-draft")
   }

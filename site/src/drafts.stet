@@ -3,8 +3,10 @@
 import router
 import extra/undo { History }
 import ./made_up/state { borders, towns }
-import ./rules/draft { Draft }
+import ./rules/draft { Draft, Refusal }
 import ./rules/draft_link { read_link, write_link }
+import ./rules/editing { Edit, edited }
+import ./words
 
 live link_in_address: Text? = router.fragment().strip_prefix("draft=").map(it => Text(it))
 
@@ -36,6 +38,12 @@ task follow_address {
 pub fn replace(draft: Draft, news: Str) {
   @history.record(@current)
   keep(write_link(draft), news)
+}
+
+pub fn change(wanted: Edit) fails Refusal {
+  before = copy @current else panic("only a draft that's shown can be edited")
+  after = edited(before, towns, wanted)
+  replace(after, words.edit_made(wanted, before, after))
 }
 
 pub fn undo() {

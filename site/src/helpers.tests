@@ -83,3 +83,8 @@ pub fn draft_summary(tab: BrowserTab) -> (Int, Int, Text) {
 pub fn totals(admissions: Str) -> Text {
   "Between regions, {admissions} sent = {admissions} received"
 }
+
+pub fn save_name(tab: BrowserTab, name: Str) {
+  tab.type("Name", name)
+  tab.click("Save")
+}

@@ -1,6 +1,8 @@
 // How figures are written.
 import unicode
 import ./made_up/state { towns }
+import ./rules/draft { Draft }
+import ./rules/editing { Edit }
 import ./rules/flows { Balance }
 import ./rules/merging { Merge }
 import ./rules/regions { Region, Regions }
@@ -12,6 +14,10 @@ pub fn kept_share(balance: Balance) -> Text {
 
 expect kept_share(Balance { kept: 6996, sent: 3004 }) == "69%"
 expect kept_share(Balance { received: 3 }) == "–"
+
+pub fn marked_share(balance: Balance, is_short: Bool) -> Text {
+  if is_short { "▼ {kept_share(balance)}" } else { kept_share(balance) }
+}
 
 pub fn trip(home: Size, hospital: Size) -> Text { "{towns[home].name} → {towns[hospital].name}" }
 
@@ -64,4 +70,13 @@ pub fn merge(step: Merge, before: Regions) -> Text {
   }
 
   "{joins}, which treats {share(step.sent, step.residents)} of its patients."
+}
+
+pub fn edit_made(change: Edit, before: Draft, after: Draft) -> Text {
+  match change {
+    :move(town, _) => "Moved {towns[town].name} to {after.names[town]}."
+    :split(town, _) => "Made {towns[town].name} the region {after.names[town]}."
+    :join(town, _) => "Joined {before.names[town]} to {after.names[town]}."
+    :rename(town, _) => "Renamed {before.names[town]} to {after.names[town]}."
+  }
 }

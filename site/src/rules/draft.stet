@@ -2,6 +2,7 @@
 // target can change it.
 import unicode
 import ./partition { Border, Partition, are_joined_up, pieces_of }
+import ./town { Town }
 
 pub const longest_name = 40
 
@@ -11,9 +12,23 @@ pub type Refusal =
   | empty_name
   | long_name(Text)
   | name_taken(Text)
+  | look_alike(Name, Name)
   | in_pieces(regions: List<Name>)
   | cuts_off(towns: List<Size>)
   | not_next_door
+
+pub fn Refusal.message(self, towns: [Town]) -> Text {
+  match self {
+    :empty_name => "A region's name can't be empty."
+    :long_name(name) => "The name “{name.first_bytes(60)}” has {name.char_count()} characters, and the most is {longest_name}."
+    :name_taken(name) => "There's already a region called “{name}”."
+    :look_alike(a, b) => "The names “{a}” and “{b}” differ only in their capitals."
+    :in_pieces([name]) => "The region “{name}” is in pieces."
+    :in_pieces(names) => "These regions are in pieces: {names.map(it => "“{it}”").join(", ")}."
+    :cuts_off(stranded) => "{stranded.map(it => towns[it].name).sorted().join(", ")} would be cut off from the rest of the region."
+    :not_next_door => "It doesn't border that region."
+  }
+}
 
 // An accented letter counts as one character, however it was typed.
 pub fn name_from(typed: Str) -> Name fails Refusal {
@@ -46,7 +61,7 @@ pub fn Draft.new(borders: [Border], names: [Name]) -> Draft fails Refusal {
 
   claim succeeds == (look_alike(names) is none and are_joined_up(borders, names))
 
-  if look_alike(names) is some(name) { fail Refusal.name_taken(name) }
+  if look_alike(names) is some((a, b)) { fail Refusal.look_alike(a, b) }
   partition = pieces_of(borders, names)
   var broken = List<Name>()
   for town, name in names {
@@ -58,11 +73,12 @@ pub fn Draft.new(borders: [Border], names: [Name]) -> Draft fails Refusal {
   Draft { partition, names }
 }
 
-// Returns a name that differs from an earlier one only in its capitals.
-fn look_alike(names: [Name]) -> Name? {
+// Returns two names that differ only in their capitals.
+fn look_alike(names: [Name]) -> (Name, Name)? {
   var spellings = Map<Text, Name>()
   for name in names {
-    if spellings.get_or_insert(unicode.name_key(name), name) != name { return name }
+    first = spellings.get_or_insert(unicode.name_key(name), name)
+    if first != name { return (first, name) }
   }
 
   none

@@ -12,7 +12,7 @@ test "every region that's in pieces is named" {
 }
 
 test "names have to differ by more than their capitals, and an accent is enough" {
-  expect Draft(row, ["Sertão", "SERTÃO", "B", "B"]) fails :name_taken("SERTÃO")
+  expect Draft(row, ["Sertão", "SERTÃO", "B", "B"]) fails :look_alike("Sertão", "SERTÃO")
   expect Draft(row, ["Sertão", "Sertao", "B", "B"]).partition.regions().size == 3
 }
 

@@ -39,11 +39,13 @@ test "a region joins only one that it borders, whose name stays" {
 test "a new name is trimmed, and can't be another region's" {
   expect after("AABAAB", :split(0, " N ")) == "NABAAB"
   expect after("AABAAB", :rename(0, " a")) == "aaBaaB"
-  for name in ["B", " B ", "b"] {
+  for name in ["B", " B "] {
     expect after("AABAAB", :split(1, name)) fails :name_taken(_)
     expect after("AABAAB", :rename(1, name)) fails :name_taken(_)
   }
 
+  expect after("AABAAB", :rename(1, "b")) fails :look_alike("b", "B")
+  expect after("AABAAB", :split(1, "b")) fails :look_alike("b", "B")
   expect after("AABAAB", :split(1, "A")) fails :name_taken("A")
 }
 

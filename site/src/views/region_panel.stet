@@ -2,12 +2,14 @@
 import icons { Icon }
 import widgets/tabs
 import ../atlas { Comparison, Division, Scheme }
+import ../drafts
 import ../made_up/state { towns }
 import ../rules/flows { Percent }
 import ../rules/regions { Region }
 import ../rules/trade { overlaps }
 import ../selection { Lens, Selection }
 import ../words
+import ./draft_editor { DraftEditor }
 import ./overview { Meter }
 import ./trips { Detours, Trade }
 
@@ -43,6 +45,9 @@ pub view RegionPanel(
     <Meter region={@region} target={comparison.target}/>
     <p>{explain(@region, @scheme)}</p>
   </section>
+  if @scheme == :draft and drafts.current is some(draft) {
+    <DraftEditor draft={draft} comparison={comparison} selection={selection}/>
+  }
   <tabs.Tabs
     id="lens"
     class="lenses"

@@ -136,7 +136,11 @@ view TownTable(comparison: Comparison, most_towns: Size) {
   <DataTable table={@table} label="Towns" cards={false}>
     view cell(row, field) {
       // A draft region's name may look like a number.
-      if field == "residents" { {row.residents.with_commas()} } else { {@table.cell_text(row, field)} }
+      if field == "residents" {
+        {row.residents.with_commas()}
+      } else {
+        {@table.cell_text(row, field)}
+      }
     }
     view buttons() {
       <button on.click={download()}><Icon name={icons.download}/>"Download all towns"</button>
