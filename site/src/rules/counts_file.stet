@@ -36,12 +36,13 @@ pub fn write_counts(towns: [Town], year: Int, counts: [Count]) -> Text {
 // Returns the counts of each year in the file. One bad row refuses the whole file, since regions
 // drawn from the rest would be wrong and look right.
 pub fn read_counts(towns: [Town], text: Str) -> Map<Int, List<Count>> fails Problem {
-  years = read_rows(towns, text) catch csv.ParseError { line, kind } {
-    fail Problem { message: "Line {line} isn't valid CSV: {kind.message()}." }
-  }
-
+  years = read_rows(towns, text) catch csv.ParseError(error) { fail invalid_csv(error) }
   if years.is_empty() { fail Problem { message: "The file has no counts." } }
   years
+}
+
+pub fn invalid_csv(error: csv.ParseError) -> Problem {
+  Problem { message: "Line {error.line} isn't valid CSV: {error.kind.message()}." }
 }
 
 fn read_rows(towns: [Town], text: Str) -> Map<Int, List<Count>> {
@@ -108,4 +109,4 @@ fn not_a(reader: csv.Reader, column: Str, wanted: Str) -> Problem {
 }
 
 // Names match whatever their case and accents.
-fn plain(name: Str) -> Text { text_search.fold(unicode.trim(name)) }
+pub fn plain(name: Str) -> Text { text_search.fold(unicode.trim(name)) }
