@@ -97,7 +97,7 @@ view Page(
 
   <div on.keydown.escape={if not event.in_text_field and not has_open_menu() { @town = "" }}>
     <Masthead year={@shown_year} on.year={@year = value}>
-      <DraftButtons can_start={@shown_scheme != :draft} on.start={start_draft()} on.undo={undo()}/>
+      <DraftButtons can_start={@shown_scheme != :draft} on.start={start_draft()} on.open={@scheme = :draft} on.undo={undo()}/>
     </Masthead>
     // A link that asks for the draft and has none has lost its end.
     if drafts.is_damaged or @scheme != @shown_scheme {

@@ -28,13 +28,16 @@ pub fn counts_in(year: Int) -> List<Count> {
   if @opened is some(file) { file.years.get(year) else [] } else { admissions.counts_in(year) }
 }
 
-// If the file is refused, the counts stay as they were.
-pub fn open(file: File) fails Problem {
+pub fn text_of(file: File) -> Text fails Problem {
   if Files.size(file) > largest_file { fail Problem { message: "The file is larger than 20 MB." } }
-  text = (await Files.read_text(file)) else fail Problem {
+  (await Files.read_text(file)) else fail Problem {
     message: "The file isn't UTF-8 text. In a spreadsheet, save it as “CSV UTF-8”.",
   }
+}
 
+// If the file is refused, the counts stay as they were.
+pub fn open(file: File) fails Problem {
+  text = await text_of(file)
   @opened = Opened { name: Files.name(file), years: read_counts(towns, text) }
 }
 

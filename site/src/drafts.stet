@@ -2,8 +2,11 @@
 // a draft for its length.
 import router
 import extra/undo { History }
+import ./dataset
 import ./made_up/state { borders, towns }
+import ./rules/counts_file { Problem }
 import ./rules/draft { Draft, Refusal }
+import ./rules/draft_file { read_draft, write_draft }
 import ./rules/draft_link { read_link, write_link }
 import ./rules/editing { Edit, edited }
 import ./words
@@ -44,6 +47,16 @@ pub fn change(wanted: Edit) fails Refusal {
   before = copy @current else panic("only a draft that's shown can be edited")
   after = edited(before, towns, wanted)
   replace(after, words.edit_made(wanted, before, after))
+}
+
+// If the file is refused, the draft stays as it was.
+pub fn open(file: File) fails Problem {
+  text = await dataset.text_of(file)
+  replace(read_draft(towns, borders, text), "Opened a draft from a file.")
+}
+
+pub fn download(draft: Draft) {
+  Files.download(Files.from_bytes("draft.csv", "text/csv", write_draft(towns, draft)))
 }
 
 pub fn undo() {

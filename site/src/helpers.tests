@@ -88,3 +88,9 @@ pub fn save_name(tab: BrowserTab, name: Str) {
   tab.type("Name", name)
   tab.click("Save")
 }
+
+pub fn open_draft_file(tab: BrowserTab, text: Str) {
+  if not tab.is_visible("Choose a CSV file") { tab.click("Open a draft") }
+  tab.add_file("theirs.csv", "text/csv", text)
+  tab.drop_files(css(".drop-zone"), ["theirs.csv"])
+}
