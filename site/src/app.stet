@@ -17,6 +17,7 @@ import ./views/masthead { Masthead }
 import ./views/method { Method }
 import ./views/overview { Overview }
 import ./views/region_panel { RegionPanel }
+import ./views/scorecard { Scorecard }
 import ./views/side_by_side { SideBySide }
 import ./views/spotlight
 import ./views/stage { Stage }
@@ -139,6 +140,9 @@ view Page(
           }
         </aside>
       </div>
+      if @comparison.has(:draft) {
+        <Scorecard comparison={@comparison} counts={@counts} on.select={reveal_region(:draft, value)}/>
+      }
       <SideBySide
         comparison={@comparison}
         scheme={if @shown_scheme == :draft { :draft } else { :traveled }}
