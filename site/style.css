@@ -76,6 +76,9 @@ svg { stroke-linecap: round; stroke-linejoin: round }
   border-radius: 12px;
   background: var(--sheet);
 
+  /* A draft's region may have a long name with no space to wrap at. */
+  overflow-wrap: anywhere;
+
   & > * { flex: none }
   & h2 { margin: 0.15rem 0 0.35rem; font: 600 1.7rem / 1.12 var(--font-heading) }
   & header p { margin: 0 }

@@ -98,7 +98,12 @@ view Page(
 
   <div on.keydown.escape={if not event.in_text_field and not has_open_menu() { @town = "" }}>
     <Masthead year={@shown_year} on.year={@year = value}>
-      <DraftButtons can_start={@shown_scheme != :draft} on.start={start_draft()} on.open={@scheme = :draft} on.undo={undo()}/>
+      <DraftButtons
+        can_start={@shown_scheme != :draft}
+        on.start={start_draft()}
+        on.open={@scheme = :draft}
+        on.undo={undo()}
+      />
     </Masthead>
     // A link that asks for the draft and has none has lost its end.
     if drafts.is_damaged or @scheme != @shown_scheme {
@@ -141,7 +146,11 @@ view Page(
         </aside>
       </div>
       if @comparison.has(:draft) {
-        <Scorecard comparison={@comparison} counts={@counts} on.select={reveal_region(:draft, value)}/>
+        <Scorecard
+          comparison={@comparison}
+          counts={@counts}
+          on.select={reveal_region(:draft, value)}
+        />
       }
       <SideBySide
         comparison={@comparison}

@@ -49,6 +49,11 @@ test "the page survives being clicked at random" {
   open_tab("/").run_random_steps(50)
 }
 
+test "so does a page with a draft that's being edited" {
+  set_time_limit(3m)
+  open_official_draft("&town=Vale do Cedro&sheet=towns").run_random_steps(50)
+}
+
 test "each year shows its own admissions" {
   tab = open_tab("/")
   tab.type("Year", "2024")

@@ -1,8 +1,9 @@
-import test_tabs { BrowserTab, css, open_tab, role }
+import test_tabs { BrowserTab, css, open_tab, role, wait }
 import ./app
 import ./helpers {
   draft_summary, drawn_regions, open_draft_file, open_official_draft, save_name, totals,
 }
+import ./made_up/state { towns }
 
 with test_tabs
 
@@ -68,4 +69,46 @@ test "Undo brings back the draft that a file replaced" {
   expect draft_summary(tab) == (9, 4, totals("64,714"))
   tab.click("Undo")
   expect tab.address() == address and draft_summary(tab) == (10, 5, totals("69,799"))
+}
+
+// Every town is a region, with a name of 40 characters.
+fn largest_draft(letter: Str) -> Text {
+  rows = List.filled_by(towns.size, it => "{towns[it].name},{letter.repeat(37)}{it.zero_pad(3)}")
+  "town,region\n{rows.join("\n")}"
+}
+
+test "the largest draft comes back from its link, and has every row in the scorecard" {
+  set_time_limit(2m)
+  tab = open_tab("/")
+  open_draft_file(tab, largest_draft("🏥"))
+  regions = drawn_regions(tab)
+  tab.reload()
+  expect drawn_regions(tab) == regions and Set.of(regions).size == 125
+  names = tab.texts(css(".scorecard tbody tr > :first-child"))
+  expect names[..125].sorted() == regions.sorted()
+  expect names[125..] == ["The state, draft", "The state, official"]
+}
+
+test "the longest names fit a phone, a tablet and a laptop" {
+  set_time_limit(2m)
+  tab = open_tab("/?town=Umburana&sheet=bypasses")
+  open_draft_file(tab, largest_draft("W"))
+  tab.click(css(".move:first-of-type"))
+  for width in [340, 900, 1280] {
+    tab.resize(width, 720)
+    for part in ["html", ".panel", ".fixed"] { expect not tab.overflows_horizontally(css(part)) }
+    tab.click("Rename")
+    save_name(tab, "W".repeat(60))
+    expect not tab.overflows_horizontally(css("dialog"))
+    tab.click("Cancel")
+  }
+}
+
+test "a name that looks like a number is shown as it was typed" {
+  tab = open_official_draft("&town=Umburana&sheet=towns")
+  tab.click("Rename")
+  save_name(tab, "02030")
+  tab.type(css(".tables input[type=search]"), "Jacitinã")
+  wait(1s)
+  expect tab.texts(css(".tables tbody tr > :nth-child(5)")) == ["02030"]
 }

@@ -21,7 +21,11 @@ const nudges: List<Point> = List
 pub fn labels_of(division: Division, size: F64) -> List<Label> {
   var labels = List<Label>()
   for region in division.regions.all {
-    if region.towns.size < 3 and not region.treats_anyone() { continue }
+    // A draft's region was named on purpose, however small it is.
+    if division.scheme != :draft and region.towns.size < 3 and not region.treats_anyone() {
+      continue
+    }
+
     half_width = F64(region.name.char_count()) * letter_width * size / 2.0
     anchor = anchor_of(region, division.scheme)
     x = within_map(anchor.x, half_width)
@@ -111,12 +115,17 @@ pub fn towns_named_by(labels: [Label], scheme: Scheme) -> List<Size> {
   if scheme == :traveled { labels.map(label => label.region.hub) } else { [] }
 }
 
+// A draft's region may curl round another, and then this is its town that's nearest to the middle.
 fn middle_of(region: Region) -> Point {
   count = F64(region.towns.size)
-  Point {
+  middle = Point {
     x: region.towns.sum(town => F64(towns[town].x)) / count,
     y: region.towns.sum(town => F64(towns[town].y)) / count,
   }
+
+  if is_in(region, middle) { return middle }
+  region.towns.map(town => seat_of(towns[town])).min_by(seat => seat.distance(middle))
+    else panic("a region has a town")
 }
 
 fn Label.crowds(self, at: Point, others: [Label], size: F64) -> Bool {

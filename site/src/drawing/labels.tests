@@ -1,5 +1,7 @@
 import ../atlas { Comparison }
 import ../made_up/admissions
+import ../made_up/state { borders }
+import ../rules/draft { Draft, Name }
 import ../rules/care { Care }
 import ../rules/merging { Goal }
 import ../rules/study { Study }
@@ -30,4 +32,17 @@ test "a label that covers nothing stays where it was" {
   study = Study(towns, admissions.counts_in(2026), Care {})
   both = Comparison(2026, 70, study, atlas.merge(study, Goal { target: 70, most_towns: 125 }))
   expect labels_among(both.official, [], none, 1.0) == labels_of(both.official, 1.0)
+}
+
+test "a draft's label is on its own land, even if it's a ring round a town with no hospital" {
+  hole = towns.find_where(town => town.name == "Jacitinã") else panic("that's a town")
+  names = List.filled_by(towns.size, town => {
+    is_next_door = borders.any(it => [it.a, it.b].has(hole) and [it.a, it.b].has(town))
+    if town == hole { Name("Hole") } else if is_next_door { Name("Ring") } else { Name("Rest") }
+  })
+
+  study = Study(towns, admissions.counts_in(2026), Care {})
+  labels = labels_of(atlas.as_drafted(Draft(borders, names), study, 70), 0.3)
+  expect labels.map(label => label.region.name).sorted() == ["Hole", "Rest", "Ring"]
+  expect labels.all(label => is_in(label.region, label.at))
 }

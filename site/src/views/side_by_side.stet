@@ -1,4 +1,5 @@
 // Two maps next to each other, with ribbons that follow the towns from one to the other.
+import unicode
 import ../atlas { Comparison, Division, Scheme }
 import ../drawing/labels { labels_of }
 import ../drawing/ribbons { Block, chart_height, chart_of }
@@ -9,6 +10,9 @@ import ./land { Labels, Land }
 const label_size = 1.65
 const ribbons_start = 112.0
 const ribbons_end = 288.0
+
+// Only a draft's names can be longer. The ribbons' tooltips have them in full.
+const longest_post = 20
 
 // `scheme` is the map that's set beside the official one.
 pub view SideBySide(comparison: Comparison, scheme: Scheme, on.select: (Scheme, Size)) {
@@ -92,7 +96,7 @@ view Post(block: Block, division: Division) {
         text-anchor={if @is_left { "end" } else { "start" }}
       >
         if block.region.is_short { "▼ " }
-        {block.region.name}
+        {unicode.truncate(block.region.name, longest_post)}
       </text>
     }
   </g>

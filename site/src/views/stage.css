@@ -59,6 +59,7 @@
   border-top: 1px solid var(--border);
   background: var(--sheet);
   color: var(--muted-foreground);
+  overflow-wrap: anywhere;
 }
 
 .search { flex: 1 8rem; max-width: 14rem }
