@@ -29,7 +29,16 @@ pub fn labels_of(division: Division, size: F64) -> List<Label> {
     half_width = F64(region.name.char_count()) * letter_width * size / 2.0
     anchor = anchor_of(region, division.scheme)
     x = within_map(anchor.x, half_width)
-    shifts = if division.scheme == :traveled { [23.0, -27.0] } else { [0.0, -20.0] }
+    var shifts: List<F64> = if division.scheme == :traveled { [23.0, -27.0] } else { [0.0, -20.0] }
+
+    // A draft's names can be long, so they have more of their own land to try.
+    if division.scheme == :draft {
+      shifts += [20.0, -40.0, 40.0, -60.0, 60.0].filter(shift => is_in(region, Point {
+        x,
+        y: anchor.y + shift * size,
+      }))
+    }
+
     choices =
       shifts.map(shift => Label { region, at: Point { x, y: anchor.y + shift * size }, half_width })
     if choices.first_where(it => not it.crowds(it.at, labels, size)) is some(label) {

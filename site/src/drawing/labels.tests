@@ -3,6 +3,7 @@ import ../made_up/admissions
 import ../made_up/state { borders }
 import ../rules/draft { Draft, Name }
 import ../rules/care { Care }
+import ../rules/editing { edited }
 import ../rules/merging { Goal }
 import ../rules/study { Study }
 import ./marks { hospital_areas, hospital_radii }
@@ -45,4 +46,12 @@ test "a draft's label is on its own land, even if it's a ring round a town with 
   labels = labels_of(atlas.as_drafted(Draft(borders, names), study, 70), 0.3)
   expect labels.map(label => label.region.name).sorted() == ["Hole", "Rest", "Ring"]
   expect labels.all(label => is_in(label.region, label.at))
+}
+
+test "a draft's large region keeps its label when it's given a long name" {
+  study = Study(towns, admissions.counts_in(2026), Care {})
+  merging = atlas.merge(study, Goal { target: 70, most_towns: 125 })
+  draft = atlas.as_traveled(merging.outcome, study, 70).to_draft()
+  renamed = edited(draft, towns, :rename(1, "Região Central do Vale de Santa Iolanda"))
+  expect labels_of(atlas.as_drafted(renamed, study, 70), each(1.0, 1.3, 1.65)).size == 7
 }
