@@ -50,6 +50,9 @@ fn as_official(study: Study, target: Percent) -> Division {
 pub fn as_drafted(draft: Draft, study: Study, target: Percent) -> Division {
   claim result.scheme == :draft and result.regions.partition == draft.partition
   claim tells_of(result.regions, study, target)
+  claim every region in result.regions.all {
+    every town in region.towns { draft.names.get(town) is some(name) and name == region.name }
+  }
 
   regions = describe(draft.partition, towns, draft.names.map(name => Text(name)), study, target)
   Division { scheme: :draft, colors: colors_of(regions), regions }
@@ -99,6 +102,21 @@ pub fn Comparison.new(
     traveled: as_traveled(merging.outcome, study, target),
     official: as_official(study, target),
     draft: draft.map(it => as_drafted(it, study, target)),
+  }
+}
+
+// No draft alters the official or the traveled map, or any of their figures.
+pub proof fn draft_alters_nothing(
+  year: Int,
+  target: Percent,
+  study: Study,
+  merging: Merging,
+  draft: Draft,
+) {
+  claim if Comparison(year, target, study, merging, draft) returns drafted {
+    if Comparison(year, target, study, merging) returns plain {
+      drafted.official == plain.official and drafted.traveled == plain.traveled
+    }
   }
 }
 

@@ -1,7 +1,7 @@
 // A map that a planner holds still. It's only a region's name for each town, so no counts, care or
 // target can change it.
 import unicode
-import ./partition { Border, Partition, are_joined_up, pieces_of }
+import ./partition { Border, Partition, are_joined_up, pieces_of, pieces_show_if_joined_up }
 import ./town { Town }
 
 pub const longest_name = 40
@@ -44,7 +44,7 @@ pub fn name_from(typed: Str) -> Name fails Refusal {
 
 // `names` has the name of each town's region.
 pub type Draft { pub readonly partition: Partition, pub readonly names: List<Name> }
-  claim @names.size == @partition.region_of.size
+  claim @names.size == @partition.region_of.size and look_alike(@names) is none
   // A region has one name, and no other region has it.
   claim every a, name in @names {
     every b, other in @names {
@@ -63,6 +63,7 @@ pub fn Draft.new(borders: [Border], names: [Name]) -> Draft fails Refusal {
 
   if look_alike(names) is some((a, b)) { fail Refusal.look_alike(a, b) }
   partition = pieces_of(borders, names)
+  proof pieces_show_if_joined_up(partition, names)
   var broken = List<Name>()
   for town, name in names {
     first = names.find(name) else panic("a town has its own name")
@@ -70,6 +71,12 @@ pub fn Draft.new(borders: [Border], names: [Name]) -> Draft fails Refusal {
   }
 
   if not broken.is_empty() { fail Refusal.in_pieces(broken) }
+  prove every a, name in names {
+    every b, other in names {
+      name != other or partition.region_of[a] == partition.region_of[b]
+    }
+  }
+
   Draft { partition, names }
 }
 
@@ -82,4 +89,11 @@ fn look_alike(names: [Name]) -> (Name, Name)? {
   }
 
   none
+}
+
+// So whatever keeps a draft's names, as its link and its file do, keeps all of it.
+pub proof fn names_are_enough(draft: Draft) {
+  claim are_joined_up(draft.partition.borders, draft.names)
+
+  pieces_show_if_joined_up(draft.partition, draft.names)
 }

@@ -2,7 +2,7 @@
 import codec
 import crc
 import json { Json }
-import ./draft { Draft, Name }
+import ./draft { Draft, Name, names_are_enough }
 import ./partition { Border }
 
 // Each name is written once, and `regions` has the place of each town's among them.
@@ -34,7 +34,21 @@ pub fn read_link(town_count: Size, borders: [Border], link: Str) -> Draft? {
   Draft(borders, names) catch _ { return none }
 }
 
+// A draft comes back from its link with the same towns under the same names.
+pub proof fn link_reads_back(draft: Draft) {
+  claim if write_link(draft) returns link {
+    if read_link(draft.names.size, draft.partition.borders, link) returns found {
+      found?.names == draft.names
+    }
+  }
+
+  names_are_enough(draft)
+}
+
 fn pack(names: [Name]) -> Packed {
+  claim result.regions.size == names.size
+  claim every town, place in result.regions { result.names.get(place) == names[town] }
+
   var packed = Packed { names: [], regions: [] }
   for name in names {
     if packed.names.find(name) is some(place) {

@@ -64,8 +64,14 @@ pub fn edited(draft: Draft, towns: [Town], change: Edit) -> Draft fails Refusal 
     :split(_, typed) | :rename(_, typed) => unused_name(draft, moving, typed)
   }
 
-  var names = copy draft.names
-  for town in moving { names[town] = copy name }
+  prove every town in 0..draft.names.size { moving.has(town) == is_named_by(change, draft, town) }
+  prove is_given_by(change, draft, name)
+  names = List.filled_by(draft.names.size, town => if moving.has(town) {
+    copy name
+  } else {
+    copy draft.names[town]
+  })
+
   Draft(draft.partition.borders, names)
 }
 
@@ -78,6 +84,12 @@ fn name_next_door(draft: Draft, moving: [Size], to: Size) -> Name fails Refusal 
 }
 
 fn unused_name(draft: Draft, moving: [Size], typed: Str) -> Name fails Refusal {
+  claim if succeeds {
+    name_from(typed) returns given
+      and given == result
+      and every town, other in draft.names { other != result or moving.has(town) }
+  }
+
   name = name_from(typed)
   for town, other in draft.names {
     if other == name and not moving.has(town) { fail Refusal.name_taken(name) }

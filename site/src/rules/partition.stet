@@ -81,6 +81,54 @@ pub spec fn are_joined_up<L: Equal>(borders: [Border], labels: [L]) -> Bool {
   }
 }
 
+// Towns with the same label are in one piece exactly when `pieces_of` puts them together.
+pub proof fn pieces_show_if_joined_up<L: Equal>(pieces: Partition, labels: [L]) {
+  require pieces.region_of.size == labels.size
+  require every town, piece in pieces.region_of { labels[piece] == labels[town] }
+  require every border in pieces.borders {
+    labels[border.a] != labels[border.b] or pieces.region_of[border.a] == pieces.region_of[border.b]
+  }
+
+  claim are_joined_up(pieces.borders, labels) == every a, label in labels {
+    every b, other in labels { label != other or pieces.region_of[a] == pieces.region_of[b] }
+  }
+
+  // The fence to try is the one round a piece.
+  prove every a in 0..labels.size {
+    every b in 0..labels.size {
+      if are_joined_up(pieces.borders, labels) and labels[a] == labels[b] {
+        pieces.region_of[a] == pieces.region_of[b]
+      }
+    }
+  } by {
+    fence_parts_none(
+      pieces.borders,
+      labels,
+      pieces.region_of.map(piece => piece == pieces.region_of[a]),
+      a,
+      b,
+    )
+  }
+}
+
+proof fn fence_parts_none<L: Equal>(
+  borders: [Border],
+  labels: [L],
+  side: [Bool],
+  a: Size,
+  b: Size,
+) {
+  claim if are_joined_up(borders, labels)
+      and a < labels.size
+      and b < labels.size
+      and labels[a] == labels[b]
+      and every border in borders {
+        labels.get(border.a) != labels.get(border.b) or side.get(border.a) == side.get(border.b)
+      } {
+    side.get(a) == side.get(b)
+  }
+}
+
 // Groups the towns that have the same label, as far as they reach each other without leaving it.
 pub fn pieces_of<L: Equal>(borders: [Border], labels: [L]) -> Partition {
   require every border in borders { border.a < labels.size and border.b < labels.size }

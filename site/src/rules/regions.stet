@@ -86,6 +86,7 @@ pub fn describe(
   target: Percent,
 ) -> Regions {
   claim result.partition == partition and tells_of(result, study, target)
+  claim every region in result.all { names.get(region.hub) == region.name }
 
   standing = balances(study.flows, partition.region_of)
   bed_days = balances(study.bed_days, partition.region_of)

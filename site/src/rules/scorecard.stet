@@ -17,6 +17,14 @@ spec fn counts_for(year: [Count], specialty: Specialty?, urgency: Urgency?) -> [
   year.filter(count => is_for(Care { specialty, urgency }, count))
 }
 
+spec fn staying(counts: [Count], region_of: [Size]) -> Int {
+  counts.sum(count => if region_of.get(count.home) == region_of.get(count.hospital) {
+    count.admissions
+  } else {
+    0
+  })
+}
+
 spec fn is_nearest_bed(beds: Int, bed_days: Int) -> Bool {
   -365 < 2 * (365 * beds - bed_days) < 365
 }
@@ -73,15 +81,7 @@ pub fn state_score(name: Str, partition: Partition, year: [Count], urgency: Urge
     counts = counts_for(year, specialties[column], urgency)
     not cell.is_short
       and cell.balance.kept + cell.balance.sent == counts.sum(count => count.admissions)
-      and cell.balance.kept
-        == counts.sum(
-          count => if partition.region_of.get(count.home)
-              == partition.region_of.get(count.hospital) {
-            count.admissions
-          } else {
-            0
-          }
-        )
+      and cell.balance.kept == staying(counts, partition.region_of)
   }
 
   claim is_nearest_bed(
@@ -111,6 +111,9 @@ fn balances_for(
 }
 
 fn state_balance(partition: Partition, counts: [Count]) -> Balance {
+  claim result.kept + result.sent == counts.sum(count => count.admissions)
+  claim result.kept == staying(counts, partition.region_of)
+
   var balance = Balance {}
   for count in counts {
     if partition.region_of[count.home] == partition.region_of[count.hospital] {
@@ -125,6 +128,13 @@ fn state_balance(partition: Partition, counts: [Count]) -> Balance {
 }
 
 fn bed_days_from_each(partition: Partition, counts: [Count]) -> List<Size> {
+  claim result.size == partition.region_of.size
+  claim every region, days in result {
+    days
+      == days_counted(counts, partition.region_of, region, :kept)
+        + days_counted(counts, partition.region_of, region, :sent)
+  }
+
   var days = List.filled(partition.region_of.size, Size(0))
   for count in counts {
     days[partition.region_of[count.home]] += count.admissions * count.specialty.stay

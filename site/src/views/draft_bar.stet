@@ -16,9 +16,13 @@ pub view DraftButtons(can_start: Bool, on.start, on.open, on.undo) {
     >
       <Icon name={icons.pencil}/>"Start a draft"
     </button>
-    <button on.click={@is_choosing_file = true}><Icon name={icons.folder_open}/>"Open a draft"</button>
+    <button on.click={@is_choosing_file = true}>
+      <Icon name={icons.folder_open}/>"Open a draft"
+    </button>
     if drafts.current is some(draft) {
-      <button on.click={drafts.download(draft)}><Icon name={icons.download}/>"Download draft"</button>
+      <button on.click={drafts.download(draft)}>
+        <Icon name={icons.download}/>"Download draft"
+      </button>
     }
     if drafts.current is not none or drafts.can_undo {
       <button disabled={not drafts.can_undo} on.click={on.undo()}>

@@ -1,8 +1,8 @@
 // The draft's regions against the target, for every specialty at once.
 import csv
-import extra/data_table { Query, column }
 import fields { Fields }
 import icons { Icon }
+import extra/data_table { Query, column }
 import ../atlas { Comparison }
 import ../rules/counts { Count }
 import ../rules/scorecard { Score, region_scores, specialties, state_score }
@@ -29,10 +29,11 @@ pub view Scorecard(comparison: Comparison, counts: List<Count>, on.select: Size)
     + List.filled_by(headings.size, i => column("{i}", headings[i], numeric: true, has_data: false))
     + [column("beds", "Beds", sortable: false)]
   live table = data_table.table(
-    List.filled_by(
-      @scores.size,
-      place => ScoreRow { place, region: @scores[place].name, beds: @scores[place].beds },
-    ),
+    List.filled_by(@scores.size, place => ScoreRow {
+      place,
+      region: @scores[place].name,
+      beds: @scores[place].beds,
+    }),
     row => "{row.place}",
     @columns,
     Query { page_size: @scores.size },
@@ -62,7 +63,9 @@ pub view Scorecard(comparison: Comparison, counts: List<Count>, on.select: Size)
           {row.beds.with_commas()}
         } else if field.to_int() is some(i) {
           share = @scores.get(row.place)?.cells.get(i) else return
-          <span class.missed={share.is_short}>{words.marked_share(share.balance, share.is_short)}</span>
+          <span class.missed={share.is_short}>
+            {words.marked_share(share.balance, share.is_short)}
+          </span>
         } else if @regions.all.get(row.place) is some(region) {
           <button class="link" on.click={on.select(region.hub)}>{row.region}</button>
         } else {
