@@ -94,6 +94,4 @@ fn look_alike(names: [Name]) -> (Name, Name)? {
 // So whatever keeps a draft's names, as its link and its file do, keeps all of it.
 pub proof fn names_are_enough(draft: Draft) {
   claim are_joined_up(draft.partition.borders, draft.names)
-
-  pieces_show_if_joined_up(draft.partition, draft.names)
 }

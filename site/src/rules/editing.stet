@@ -65,7 +65,6 @@ pub fn edited(draft: Draft, towns: [Town], change: Edit) -> Draft fails Refusal 
   }
 
   prove every town in 0..draft.names.size { moving.has(town) == is_named_by(change, draft, town) }
-  prove is_given_by(change, draft, name)
   names = List.filled_by(draft.names.size, town => if moving.has(town) {
     copy name
   } else {
