@@ -118,6 +118,13 @@ test "the keyboard alone can find a town, move it and rename its region" {
   expect tab.texts(css(".panel h2")) == ["Capital"]
 }
 
+test "a reload after an edit keeps the edit, and the town that was selected" {
+  tab = open_official_draft("&town=Vale do Cedro")
+  move_to(tab, "Metropolitana")
+  tab.reload()
+  expect tab.texts(css(".panel h2")) == ["Metropolitana"] and tab.is_visible("Move to Agreste")
+}
+
 test "only the draft can be edited" {
   tab = open_official_draft("&town=Umburana")
   expect tab.count(css(".editor")) == 1
