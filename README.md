@@ -1,6 +1,6 @@
 # Hospital Regions as Traveled
 
-A health planning dashboard for Alto Araçá, a made-up Brazilian state of 125 towns. It groups the towns by where their residents go for each kind of care, and compares those regions with the official ones. The counts are made-up yearly totals between towns, with no individual records.
+A health planning dashboard for Alto Araçá, a made-up Brazilian state of 125 towns. It groups the towns by where their residents go for each kind of care, and compares those regions with the official ones. A planner can draft one map for all care from either. The counts are made-up yearly totals between towns, with no individual records.
 
 It's a web page with no server, written in Stet. Stet's pages are experimental, and this one has been tried only in Chromium.
 
@@ -19,22 +19,23 @@ The ticket for drafts doesn't settle these.
 
 - **Choose** a year, a specialty, a level of urgency, and the share of its own residents that each region should treat. The flows and the regions are redrawn. A size limit caps the towns in one region.
 - **Select a region** on the map, in a list or by finding a town, to see what it imports, what it sends away and which of its residents' trips pass a nearer hospital. Escape goes back to the whole state, unless it has a menu, a dialog or a tooltip to close.
-- **Compare** by switching maps, by overlaying one's lines on the other, or in the ribbons and tables below. The table of towns says what each hospital offers. The towns and their two regions can be downloaded, with whether each region meets the target.
+- **Compare** by switching maps, by overlaying one's lines on the other, or in the ribbons and tables below. The table of towns says what each hospital offers. The towns and their regions on each map can be downloaded, with whether each region meets the target.
 - **Replay the merging** to see which town joined which, and why.
+- **Draft one map** for all care, as below.
 - **Open counts** of your own for these towns, as a CSV file. Download a year to start from.
 
-The choices are kept in the address, so a view can be sent as a link. An opened file isn't, and lasts only until the page is reloaded.
+The choices are kept in the address, so a view can be sent as a link. An opened file of counts isn't, and lasts only until the page is reloaded.
 
 ## Drafts
 
-- **"Start a draft"** copies the official or the finished traveled map, whichever is chosen, with its names, and replaces any earlier draft. The year, care, target and counts change a draft's figures, and never its towns or names. The size limit doesn't apply. While the draft is shown, the overlay, overlaps and ribbons compare it with the official map.
+- **"Start a draft"** copies the official or the finished traveled map, whichever is chosen, with its names, and replaces any earlier draft. It's turned off while the draft itself is shown. The year, care, target and counts change a draft's figures, and never its towns or names. The size limit doesn't apply. While the draft is shown, the overlay, overlaps and ribbons compare it with the official map.
 - **Edit it in a region's panel.** Move the selected town to a region that it borders, make it a new region, join its region to a neighbor, whose name stays, or rename its region. Each move first shows both regions' percentages before and after. A region whose last town leaves is gone.
 - **A town can't leave if its region would fall into pieces.** The page names the towns that would be cut off from the most populous piece. Every refusal says why, and changes nothing.
 - **Names** are trimmed, have 1 to 40 characters, and differ from each other. An accented letter is one character, however it was typed.
 - **"Undo"** takes back one step at a time, as far back as the page's loading. Starting a draft, opening one and pasting another draft's link are steps too.
 - **The scorecard** has each draft region's share for all specialties and for each one, in the chosen year and urgency, and the beds that its residents fill anywhere. Its two closing rows are the whole state's, and aren't marked. Their beds are rounded from the state's total, so the regions' may add up to a little more or less. It downloads with its marks.
 - **The draft is in the address,** after the `#`, so a link or a reload restores it. A damaged one gives a notice and no draft.
-- **It downloads as CSV,** with the columns `town,region`, and "Open a draft" reads that in any order. A file is refused whole, naming the culprit, for an unknown, missing or repeated town, a bad name or a region in pieces.
+- **It downloads as CSV,** with the columns `town,region`, and "Open a draft" reads that in any order. A file is refused whole, naming the culprit, for an unknown, missing or repeated town, a bad name or a region in pieces. Like a file of counts, it may have 20 MB.
 
 These must always hold:
 
@@ -53,21 +54,28 @@ These must always hold:
 
 These are proved for any towns, borders and counts, whenever the code returns an answer. That it doesn't panic instead is only tested. The claims are in site/src/rules, where whole_way.stet joins them from a year's counts to a region's figures, and in atlas.stet, selection.stet and made_up/state.stet.
 
-- **Every town is in exactly one region, and every region is connected** by the borders that it's given. The list of regions has each one once, none is empty, and each town is under just one. That covers the official map, the traveled one and each step of the replay.
+- **Every town is in exactly one region, and every region is connected** by the borders that it's given. The list of regions has each one once, none is empty, and each town is under just one. That covers the official map, the traveled one, each step of the replay and any draft, however it was made.
 - **Towns are neighbors exactly when their shapes share a side of at least 5 km.** Making the shapes and measuring a side are only tested, against lengths that are worked out another way for every pair of towns.
-- **Admissions sent out equal admissions received** in the totals under each list of regions, and none is lost or counted twice. Each region's kept, sent and received admissions, and their bed days, are the sums of the right counts of the year, for the chosen specialty and urgency. Both maps are judged by the same counts and target.
+- **Admissions sent out equal admissions received** in the totals under each list of regions, and none is lost or counted twice. Each region's kept, sent and received admissions, and their bed days, are the sums of the right counts of the year, for the chosen specialty and urgency. All the maps are judged by the same counts and target.
 - **A trip counts as a bypass exactly when a nearer hospital offers its specialty,** and no hospital that offers it is nearer than the one that's named. Distances are right to the nearest kilometer. Nobody who's treated in their own town counts. The state's total of bypasses and each region's are the sums of just those trips.
 - **A selected region's lists have just its own trips,** whether imported, sent away or bypassing, and add up to the figures above them. The list of bypasses has one row for each route and specialty, with all of its admissions, and the largest first. The breakdowns by partner, kind of care and route add up too, and each row is there once, with just its own admissions. Working out a trip's partner and kind of care is only tested. The panel shows only the five largest routes and the six largest bypasses, so those add up to less.
 - **A region is marked exactly when it misses the target.** Its percentage is rounded down, so it reaches the target only if the region does.
 - **Merging goes on only while a region misses the target, and it ends.** At every step the region that joins is one that misses it, though the one that it joins may not be. A region is left below the target only if it has no neighbor that it could join within the size limit, and no region exceeds that limit.
 - **The replay is the real merging.** Each step has the regions that the merges so far give, and the last has the traveled map's.
+- **A draft's region has one name, which no other has,** and each town is listed under the name that the draft gives it. That a name is trimmed and has 1 to 40 characters is checked whenever one is made.
+- **An edit that's accepted changes just the towns that it names,** and puts them under the chosen region's name or the typed one. A new region or a new name never takes in another region's towns. An edit makes a new draft, so a refusal can't change the old one.
+- **No draft alters the official or the traveled map,** or their figures.
+- **The text of a draft's link reads back** with the same towns under the same names.
+- **The scorecard's figures are those of the year's counts,** for each column's specialty and the chosen urgency. A region's cell is marked exactly when it misses the target, the state's rows count the admissions that stay in their region, and beds are right to the nearest one.
 
 These are only tested:
 
 - That towns are grouped by where their residents go: which merge comes first, and the share and the reason that the replay gives for it. They're compared with a slow model, with ties and a size limit.
-- That the page hands the rules the chosen year, care, target and size limit, and the right towns for its table of bypasses. No proof covers a view.
+- That a started draft is a copy of the chosen map, and that a file, the address and Undo bring a draft back. Also that a damaged link is noticed, which its checksum is for.
+- Which edits are refused, which is compared with a slow model. Examples check the towns that are said to be cut off, names that differ only in their capitals, and the percentages that are shown before a move.
+- That the page hands the rules the chosen year, care, target, size limit and draft, and the right towns for its table of bypasses. No proof covers a view.
 - That the official map has the state's towns and borders, and groups the towns as they're assigned.
-- A region's name, main hospital and population, the count of regions below the target, turning bed days into beds, the overlaps and the ribbons.
+- An official or traveled region's name, any region's main hospital and population, the count of regions below the target, turning bed days into beds outside the scorecard, the overlaps and the ribbons.
 - Reading and writing CSV, and the made-up state and counts.
 - All that the page draws and does. Its tests open a year of ten rows, and compare the figures, lists, marks and flows with answers that were worked out by hand.
 
@@ -78,10 +86,11 @@ These are only tested:
 - **To pass a hospital** is to go to one that's farther from the home town, in any direction, by a straight line to the nearest kilometer. A region's bypasses are those of its residents, even if they stay inside it.
 - **Beds** are admissions times a made-up average stay for each specialty, over 365 days.
 - **Towns are neighbors** if they share at least 5 km of border.
-- **One bad row refuses a whole file,** such as an admission for a specialty that the hospital doesn't offer. Repeated rows are added together. A file may have 20 MB, though with 330,000 rows in one year it takes over a second to change the care.
+- **A region's label** moves off a hospital's mark if there's room nearby, and always off the pin and its town's name, even if it then has to be left out.
+- **One bad row refuses a whole file of counts,** such as an admission for a specialty that the hospital doesn't offer. Repeated rows are added together. A file may have 20 MB, though with 330,000 rows in one year it takes two or three seconds to change the care, and one to edit a draft.
 
 ## The code
 
-In site/src, rules/ has the rules, made_up/ the state and its counts, drawing/ the geometry of the pictures, and views/ the markup. app.stet puts them together.
+In site/src, rules/ has the rules, made_up/ the state and its counts, drawing/ the geometry of the pictures, and views/ the markup. drafts.stet keeps the draft and its steps, and app.stet puts them all together.
 
-It uses Stet's look, data_table, zoomable, tabs, combobox, tooltips, dialog, icons, and the file button and drop zone of uploads. The short lists in the side panel aren't data tables, since they're bar charts in a fixed order, and the tables below have the figures to sort. Toasts were left out, because a file's problem should stay in sight beside its button.
+It uses Stet's look, data_table, zoomable, tabs, combobox, tooltips, dialog, icons, undo, and the file button and drop zone of uploads. The short lists in the side panel aren't data tables, since they're bar charts in a fixed order, and the tables below have the figures to sort. Toasts were left out, because a refusal should stay in sight beside its button, and Undo shouldn't expire. A town's moves aren't in a menu, so that their percentages can be compared at a glance.
