@@ -10,10 +10,7 @@ It's a web page with no server, written in Stet. Stet's pages are experimental, 
 
 ## Questions for the owner
 
-The ticket for drafts doesn't settle these.
-
-1. **Do two names differ if only their capitals do?** Today they don't, so "agreste" is refused beside "Agreste", since a spreadsheet's filter would take them for one region. Accents do count.
-2. **Does the scorecard's column of beds follow the chosen urgency?** Today it does, like the rest of that table. The alternative is to count every urgency there.
+1. **What should "Follow the patients" do where it would leave a region in pieces?** The ticket moves every town, but a town's patients may go to a region that it can't reach, or its leaving may cut others off. Every region has to be connected, so today such a town stays, the others move, and the page says how many stayed. It doesn't name them, since the towns that it lists must be just those that moved. The alternative is to refuse the whole click.
 
 ## Using it
 
@@ -31,8 +28,14 @@ The choices are kept in the address, so a view can be sent as a link. An opened 
 - **"Start a draft"** copies the official or the finished traveled map, whichever is chosen, with its names, and replaces any earlier draft. It's turned off while the draft itself is shown. The year, care, target and counts change a draft's figures, and never its towns or names. The size limit doesn't apply. While the draft is shown, the overlay, overlaps and ribbons compare it with the official map.
 - **Edit it in a region's panel.** Move the selected town to a region that it borders, make it a new region, join its region to a neighbor, whose name stays, or rename its region. Each move first shows both regions' percentages before and after. A region whose last town leaves is gone.
 - **A town can't leave if its region would fall into pieces.** The page names the towns that would be cut off from the most populous piece. Every refusal says why, and changes nothing.
+- **"Follow the patients"** is offered while the draft is shown. It moves each town to the draft region whose hospitals together treat the most of its residents' admissions, in the chosen year, specialty and urgency. The target and the size limit play no part.
+  - Every town is judged by the draft as it stood before the click, so a second click may move more. Regions keep their names. One that's left with no town is gone, and one that gains a town as its last one leaves goes on.
+  - A town stays if its own region ties for the most, or if it has no admissions. A tie between others goes to the first name in alphabetical order, ignoring capitals and accents. Of names that differ only in an accent, the one without it is first.
+  - If all the moves together leave every region connected, all are made. Otherwise some towns are held back where they were, and never sent to a second choice. None of them could then move by itself, though they may not be the fewest possible.
+  - The page says how many towns moved, and lists them alphabetically with their old and new regions, until the next step or click. The click is one step for Undo, or none if no town moves.
 - **Names** are trimmed, have 1 to 40 characters, and differ from each other. An accented letter is one character, however it was typed.
 - **"Undo"** takes back one step at a time, as far back as the page's loading. Starting a draft, opening one and pasting another draft's link are steps too.
+- **The whole state's panel** gives the share of admissions that cross the draft's boundaries, while the draft is shown.
 - **The scorecard** has each draft region's share for all specialties and for each one, in the chosen year and urgency, and the beds that its residents fill anywhere. Its two closing rows are the whole state's, and aren't marked. Their beds are rounded from the state's total, so the regions' may add up to a little more or less. It downloads with its marks.
 - **The draft is in the address,** after the `#`, so a link or a reload restores it. A damaged one gives a notice and no draft.
 - **It downloads as CSV,** with the columns `town,region`, and "Open a draft" reads that in any order. A file is refused whole, naming the culprit, for an unknown, missing or repeated town, a bad name or a region in pieces. Like a file of counts, it may have 20 MB.
@@ -42,6 +45,7 @@ These must always hold:
 - However a draft was made, edited or opened, every town is in exactly one connected region, admissions sent equal admissions received, and just the regions that miss the target are marked.
 - An edit moves only the towns that it names, a refusal changes nothing, and no draft alters the official or traveled figures.
 - A draft comes back from its link, its file or Undo with the same towns under the same names.
+- "Follow the patients" only ever moves a town to the region that treated the most of its residents. The towns that it lists are exactly those that changed region, and one Undo takes back the whole click.
 
 ## Rules that the owner has settled
 
@@ -49,6 +53,8 @@ These must always hold:
 - **A nearer hospital counts as passed in any direction.**
 - **A region without admissions is marked** as missing the target.
 - **A town may join a region that treats none of its patients.**
+- **Names that differ only in their capitals are the same name,** so "agreste" is refused beside "Agreste". Accents do count.
+- **The scorecard's beds follow the chosen urgency.**
 
 ## The rules, and what's proved
 
