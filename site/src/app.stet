@@ -141,7 +141,7 @@ view Page(
               on.close={@town = ""}
             />
           } else {
-            <Overview comparison={@comparison} on.select={reveal_region(value.0, value.1)}/>
+            <Overview comparison={@comparison} shown={@shown_scheme} on.select={reveal_region(value.0, value.1)}/>
           }
         </aside>
       </div>

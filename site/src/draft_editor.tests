@@ -102,6 +102,19 @@ test "a region joins one that it borders" {
   expect draft_summary(tab) == (9, 4, totals("64,714"))
 }
 
+test "the whole state's panel has the draft's share of crossings while the draft is shown" {
+  others = "With the regions as traveled, 13% do. There were 330,649 in all, and 21% passed a nearer hospital."
+  tab = open_official_draft("&town=Umburana")
+  tab.click("Join to Agreste")
+
+  // That's 19.6% of the admissions.
+  expect draft_summary(tab).2 == totals("64,714")
+  expect tab.texts(css(".panel h2")) == ["21% of admissions cross an official boundary."]
+  expect tab.is_visible("20% of admissions cross one of the draft's boundaries. {others}")
+  tab.click("Official")
+  expect tab.is_visible(others) and not tab.has_text(css(".panel"), "draft's boundaries")
+}
+
 test "the keyboard alone can find a town, move it and rename its region" {
   tab = open_official_draft()
   tab.type("Find a town", "vale do cedro")

@@ -4,7 +4,7 @@ import ../rules/flows { Percent }
 import ../rules/regions { Region }
 import ../words
 
-pub view Overview(comparison: Comparison, on.select: (Scheme, Size)) {
+pub view Overview(comparison: Comparison, shown: Scheme, on.select: (Scheme, Size)) {
   live total = comparison.study.admissions()
 
   <header>
@@ -18,6 +18,9 @@ pub view Overview(comparison: Comparison, on.select: (Scheme, Size)) {
         " of admissions cross an official boundary."
       </h2>
       <p>
+        if shown == :draft {
+          "{words.share(comparison.by(:draft).regions.total().sent, @total)} of admissions cross one of the draft's boundaries. "
+        }
         "With the regions as traveled, {words.share(comparison.traveled.regions.total().sent, @total)} do. "
         "There were {@total.with_commas()} in all, and {words.share(comparison.study.bypassing(), @total)} passed a nearer hospital."
       </p>
