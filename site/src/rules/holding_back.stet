@@ -1,0 +1,91 @@
+// Moves many towns of a draft at once, holding back those that would leave a region in pieces.
+import ./draft { Draft, Name }
+import ./partition { Border, pieces_of }
+
+// `wanted` has the region that each town should be in. A town goes there, or stays where it is.
+pub fn moved_toward(draft: Draft, wanted: [Name]) -> Draft {
+  var reached = copy draft
+  loop { reached = step_toward(reached, wanted) else return reached }
+}
+
+// Holding one town back can open the way for another, so this is repeated until it returns none.
+fn step_toward(draft: Draft, wanted: [Name]) -> Draft? {
+  waiting = List
+    .filled_by(wanted.size, town => Size(town))
+    .filter(town => draft.names[town] != wanted[town])
+  if waiting.is_empty() { return none }
+  if with_moves(draft, wanted, waiting) is some(next) { return next }
+  group = proposal(draft, wanted, waiting)
+  if not group.is_empty() and with_moves(draft, wanted, group) is some(next) { return next }
+  for town in waiting {
+    if with_moves(draft, wanted, [town]) is some(next) { return next }
+  }
+
+  none
+}
+
+// Returns none if a region would be in pieces.
+fn with_moves(draft: Draft, wanted: [Name], moving: [Size]) -> Draft? {
+  Draft(draft.partition.borders, names_after(draft, wanted, moving)) catch _ { none }
+}
+
+fn names_after(draft: Draft, wanted: [Name], moving: [Size]) -> List<Name> {
+  List.filled_by(draft.names.size, town => if moving.has(town) {
+    copy wanted[town]
+  } else {
+    copy draft.names[town]
+  })
+}
+
+// Returns towns that can move together. It starts from all of them, and not from none, since some
+// can move only if others do. Draft.new has the last word, so no proved rule rests on this.
+fn proposal(draft: Draft, wanted: [Name], waiting: [Size]) -> List<Size> {
+  var moving = waiting.list()
+  loop {
+    held = culprits(draft, names_after(draft, wanted, moving))
+    if held.is_empty() { return moving }
+    moving.retain(town => not held.has(town))
+  }
+}
+
+// Returns moved towns that are to blame for a region in pieces. It's empty if all are connected.
+fn culprits(draft: Draft, names: [Name]) -> List<Size> {
+  pieces = pieces_of(draft.partition.borders, names)
+  (piece_of, sizes) = (pieces.region_of, pieces.sizes())
+  towns = List.filled_by(names.size, town => Size(town))
+  staying = towns.filter(town => names[town] == draft.names[town])
+
+  // A region goes on from a town that stays in it, or from its largest piece if none does.
+  var roots = Map<Name, Size>()
+  for town in staying + towns.sorted_by(town => -sizes[piece_of[town]]) {
+    _ = roots.get_or_insert(names[town], town)
+  }
+
+  apart = towns.filter(town => roots.get(names[town]).map(root => piece_of[root]) != piece_of[town])
+  strays = apart.filter(town => not staying.any(it => piece_of[it] == piece_of[town]))
+  if not strays.is_empty() { return strays }
+  stranded = apart.first_where(town => staying.has(town)) else return []
+  bridge(draft, names, stranded, roots.get(names[stranded]) else panic("a region has a root"))
+}
+
+// Returns the fewest towns that have to stay in a region, for two that do stay to reach each other.
+fn bridge(draft: Draft, names: [Name], from: Size, to: Size) -> List<Size> {
+  region = names[from]
+  var needed: List<List<Size>?> = List.filled(names.size, none)
+  needed[from] = []
+  var has_improved = true
+  while has_improved {
+    has_improved = false
+    for Border { a, b } in draft.partition.borders {
+      for (here, next) in [(a, b), (b, a)] {
+        if names[next] != region and draft.names[next] != region { continue }
+        var route = copy needed[here] else continue
+        if names[next] != region { route.push(next) }
+        if needed[next] is some(known) and known.size <= route.size { continue }
+        (needed[next], has_improved) = (route, true)
+      }
+    }
+  }
+
+  needed[to] else panic("the region was connected before the moves")
+}
