@@ -15,6 +15,7 @@ import ./views/controls {
 import ./views/draft_bar { DamagedLink, DraftButtons }
 import ./views/masthead { Masthead }
 import ./views/method { Method }
+import ./views/moved_towns { MovedTowns }
 import ./views/overview { Overview }
 import ./views/region_panel { RegionPanel }
 import ./views/scorecard { Scorecard }
@@ -74,6 +75,11 @@ view Page(
     Window.focus("map-draft")
   }
 
+  fn follow_patients() {
+    drafts.follow(@study)
+    Window.scroll("details", 0, 0)
+  }
+
   fn undo() {
     drafts.undo()
     if drafts.current is not none {
@@ -129,8 +135,12 @@ view Page(
           overlay={edit @overlay}
           on.scheme={@scheme = value}
           on.select={select(@shown_scheme, value)}
+          on.follow={follow_patients()}
         />
         <aside id="details" class="panel" aria-label="Details" tabindex="-1">
+          if @shown_scheme == :draft and drafts.followed is some(followed) {
+            <MovedTowns followed={followed}/>
+          }
           if @selection is some(selection) {
             <RegionPanel
               comparison={@comparison}
@@ -141,7 +151,11 @@ view Page(
               on.close={@town = ""}
             />
           } else {
-            <Overview comparison={@comparison} shown={@shown_scheme} on.select={reveal_region(value.0, value.1)}/>
+            <Overview
+              comparison={@comparison}
+              shown={@shown_scheme}
+              on.select={reveal_region(value.0, value.1)}
+            />
           }
         </aside>
       </div>

@@ -1,19 +1,13 @@
 import test_tabs { BrowserTab, css, role }
 import ./app
 import ./helpers {
-  click_town, draft_summary, drawn_regions, open_official_draft, save_name, totals,
+  click_town, draft_summary, drawn_regions, open_official_draft, save_name, standing, totals,
 }
 
 with test_tabs
 
 fn move_to(tab: BrowserTab, region: Str) {
   tab.click(css(".move strong", text: "Move to {region}"))
-}
-
-// The size and standing of a town's region.
-fn standing(tab: BrowserTab, town: Str) -> (Text, Text) {
-  click_town(tab, town)
-  (tab.texts(css(".about"))[0].split_text(" · ").list()[1], tab.texts(css(".standing p"))[0])
 }
 
 test "a town moves to a region that it borders, after showing what that would do" {

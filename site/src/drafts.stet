@@ -9,6 +9,8 @@ import ./rules/draft { Draft, Refusal }
 import ./rules/draft_file { read_draft, write_draft }
 import ./rules/draft_link { read_link, write_link }
 import ./rules/editing { Edit, edited }
+import ./rules/following { Followed, follow_patients }
+import ./rules/study { Study }
 import ./words
 
 live link_in_address: Text? = router.fragment().strip_prefix("draft=").map(it => Text(it))
@@ -18,6 +20,9 @@ var history = History<Draft?>.new(max_steps: Size.max_items())
 
 // What the last step did, in a sentence.
 pub var news = ""
+
+// What "Follow the patients" did, if nothing has been done since.
+pub var followed: Followed? = none
 
 pub live current: Draft? = if @link is some(text) {
   read_link(towns.size, borders, text)
@@ -34,7 +39,7 @@ task follow_address {
 
   if @link_in_address == @link { return }
   @history.record(@current)
-  (@link, @news) = (copy @link_in_address, "")
+  (@link, @news, @followed) = (copy @link_in_address, "", none)
 }
 
 // Makes one step, for Undo to take back.
@@ -47,6 +52,15 @@ pub fn change(wanted: Edit) fails Refusal {
   before = copy @current else panic("only a draft that's shown can be edited")
   after = edited(before, towns, wanted)
   replace(after, words.edit_made(wanted, before, after))
+}
+
+// It's one step, or none if no town moves.
+pub fn follow(study: Study) {
+  before = copy @current else panic("only a draft that's shown can be edited")
+  outcome = follow_patients(before, towns, study)
+  said = words.towns_moved(outcome.moves.size)
+  if outcome.moves.is_empty() { @news = said } else { replace(outcome.draft, said) }
+  @followed = outcome
 }
 
 // If the file is refused, the draft stays as it was.
@@ -69,7 +83,7 @@ pub fn drop_damaged() {
 }
 
 fn keep(text: Text?, news: Str) {
-  (@link, @news) = (copy text, Text(news))
+  (@link, @news, @followed) = (copy text, Text(news), none)
   address: Href = if text is some(kept) { "/#draft={kept}" } else { "/" }
   router.replace(router.with_current_query(address))
 }

@@ -80,6 +80,12 @@ pub fn draft_summary(tab: BrowserTab) -> (Int, Int, Text) {
   )
 }
 
+// The size and standing of a town's region.
+pub fn standing(tab: BrowserTab, town: Str) -> (Text, Text) {
+  click_town(tab, town)
+  (tab.texts(css(".about"))[0].split_text(" · ").list()[1], tab.texts(css(".standing p"))[0])
+}
+
 pub fn totals(admissions: Str) -> Text {
   "Between regions, {admissions} sent = {admissions} received"
 }

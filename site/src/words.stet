@@ -80,3 +80,11 @@ pub fn edit_made(change: Edit, before: Draft, after: Draft) -> Text {
     :rename(town, _) => "Renamed {before.names[town]} to {after.names[town]}."
   }
 }
+
+pub fn towns_moved(count: Size) -> Text {
+  if count == 0 { "No town moved." } else { "{count.with_noun("town", "towns")} moved." }
+}
+
+pub fn held_back(count: Size) -> Text {
+  "{count.with_noun("town was", "towns were")} held back, as moving would have left a region in pieces."
+}

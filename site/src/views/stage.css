@@ -62,6 +62,16 @@
   overflow-wrap: anywhere;
 }
 
+.drafting {
+  display: flex;
+  flex-wrap: wrap;
+  align-items: center;
+  gap: 0.3rem 0.75rem;
+
+  & button { height: 2.2rem }
+  & p { flex: 1 14rem; margin: 0; font-size: 0.8rem; line-height: 1.3 }
+}
+
 .search { flex: 1 8rem; max-width: 14rem }
 .search :global(input) { width: 100% }
 

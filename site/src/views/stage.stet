@@ -16,6 +16,7 @@ pub view Stage(
   edit overlay: Bool,
   on.scheme: Scheme,
   on.select: Size,
+  on.follow,
 ) {
   live replay = playback(merging, comparison)
 
@@ -57,10 +58,13 @@ pub view Stage(
       :official => <p class="fixed">
         "The official regions are the same for every kind of care, and beds are allocated by them."
       </p>
-      :draft => <p class="fixed">
-        <strong role="status">{drafts.news}</strong>
-        " Select a town to edit the draft. The choices change its figures, and never its regions."
-      </p>
+      :draft => <div class="fixed drafting">
+        <button on.click={on.follow()}>"Follow the patients"</button>
+        <p>
+          <strong role="status">{drafts.news}</strong>
+          " Select a town to edit the draft. The choices change its figures, and never its regions."
+        </p>
+      </div>
     }
   </section>
 }
