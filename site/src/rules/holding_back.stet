@@ -1,32 +1,91 @@
 // Moves many towns of a draft at once, holding back those that would leave a region in pieces.
 import ./draft { Draft, Name }
-import ./partition { Border, pieces_of }
+import ./partition { Border, are_joined_up, pieces_of }
 
-// `wanted` has the region that each town should be in. A town goes there, or stays where it is.
+// Whether every region would be connected, if just this town went where it's wanted.
+pub spec fn can_move_alone(draft: Draft, wanted: [Name], town: Int) -> Bool {
+  are_joined_up(draft.partition.borders, range_list(0, draft.names.size)
+    .map(it => if it == town { wanted[it] } else { draft.names[it] }))
+}
+
+// `wanted` has one of the draft's names for each town. A town goes there, or stays where it is.
 pub fn moved_toward(draft: Draft, wanted: [Name]) -> Draft {
+  require wanted.size == draft.names.size
+  spec borders = draft.partition.borders
+  claim result.partition.borders == borders and result.names.size == wanted.size
+  claim every town, name in result.names { name == wanted[town] or name == draft.names[town] }
+
+  // No town is held back if all could move, and none that's held back could now move by itself.
+  claim if are_joined_up(borders, wanted) { result.names == wanted }
+  claim every town, name in result.names {
+    name == wanted[town] or not can_move_alone(result, wanted, town)
+  }
+
   var reached = copy draft
-  loop { reached = step_toward(reached, wanted) else return reached }
+  loop {
+    invariant reached.partition.borders == borders and reached.names.size == wanted.size
+    invariant every town, name in reached.names {
+      name == wanted[town] or name == draft.names[town]
+    }
+
+    reached = step_toward(reached, wanted) else return reached
+  }
 }
 
 // Holding one town back can open the way for another, so this is repeated until it returns none.
 fn step_toward(draft: Draft, wanted: [Name]) -> Draft? {
+  require wanted.size == draft.names.size
+  spec borders = draft.partition.borders
+  claim if result is some(next) {
+    next.partition.borders == borders
+      and next.names.size == wanted.size
+      and every town, name in next.names { name == wanted[town] or name == draft.names[town] }
+  }
+
+  claim if are_joined_up(borders, wanted) { (result?.names else draft.names) == wanted }
+  claim if result is none {
+    every town, name in draft.names {
+      name == wanted[town] or not can_move_alone(draft, wanted, town)
+    }
+  }
+
   waiting = List
     .filled_by(wanted.size, town => Size(town))
     .filter(town => draft.names[town] != wanted[town])
   if waiting.is_empty() { return none }
-  if with_moves(draft, wanted, waiting) is some(next) { return next }
+  if regrouped(draft, wanted) is some(next) { return next }
   group = proposal(draft, wanted, waiting)
-  if not group.is_empty() and with_moves(draft, wanted, group) is some(next) { return next }
-  for town in waiting {
-    if with_moves(draft, wanted, [town]) is some(next) { return next }
+  if not group.is_empty() and regrouped(draft, names_after(draft, wanted, group)) is some(next) {
+    return next
+  }
+
+  for at, town in waiting {
+    invariant every earlier in waiting[..at] { not can_move_alone(draft, wanted, earlier) }
+
+    alone = names_after(draft, wanted, [town])
+    prove alone
+      == range_list(0, wanted.size).map(it => if it == town { wanted[it] } else { draft.names[it] })
+    if regrouped(draft, alone) is some(next) { return next }
   }
 
   none
 }
 
 // Returns none if a region would be in pieces.
-fn with_moves(draft: Draft, wanted: [Name], moving: [Size]) -> Draft? {
-  Draft(draft.partition.borders, names_after(draft, wanted, moving)) catch _ { none }
+fn regrouped(draft: Draft, names: [Name]) -> Draft? {
+  require names.size == draft.names.size
+  claim (result is not none) == are_joined_up(draft.partition.borders, names)
+  claim if result is some(next) {
+    next.names == names and next.partition.borders == draft.partition.borders
+  }
+
+  Draft(draft.partition.borders, names) catch refusal {
+    if refusal is :in_pieces(_) {
+      none
+    } else {
+      panic("a draft's own names differ from each other")
+    }
+  }
 }
 
 fn names_after(draft: Draft, wanted: [Name], moving: [Size]) -> List<Name> {

@@ -1,6 +1,5 @@
 import test_tabs { BrowserTab, css, open_tab, wait }
 import text_search
-import ../app
 import ../helpers {
   draft_summary, drawn_regions, header, open_file, open_official_draft, save_name, standing, totals,
 }
