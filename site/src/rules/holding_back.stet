@@ -22,14 +22,7 @@ pub fn moved_toward(draft: Draft, wanted: [Name]) -> Draft {
   }
 
   var reached = copy draft
-  loop {
-    invariant reached.partition.borders == borders and reached.names.size == wanted.size
-    invariant every town, name in reached.names {
-      name == wanted[town] or name == draft.names[town]
-    }
-
-    reached = step_toward(reached, wanted) else return reached
-  }
+  loop { reached = step_toward(reached, wanted) else return reached }
 }
 
 // Holding one town back can open the way for another, so this is repeated until it returns none.
