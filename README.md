@@ -10,7 +10,7 @@ It's a web page with no server, written in Stet. Stet's pages are experimental, 
 
 ## Questions for the owner
 
-1. **What should "Follow the patients" do where it would leave a region in pieces?** The ticket moves every town, but a town's patients may go to a region that it can't reach, or its leaving may cut others off. Every region has to be connected, so today such a town stays, the others move, and the page says how many stayed. It doesn't name them, since the towns that it lists must be just those that moved. The alternative is to refuse the whole click.
+1. **What should "Follow the patients" do where it would leave a region in pieces?** The ticket moves every town, but a town's patients may go to a region that it can't reach, or its leaving may cut others off. That happens at the first click on a draft of the official map: with the made-up counts for 2026, 38 towns move and 7 can't. Every region has to be connected, so today such a town is held back, the others move, and the page says how many were held back. It doesn't name them, since the towns that it lists must be just those that moved. The alternative is to refuse the whole click.
 
 ## Using it
 
@@ -70,6 +70,8 @@ These are proved for any towns, borders and counts, whenever the code returns an
 - **The replay is the real merging.** Each step has the regions that the merges so far give, and the last has the traveled map's.
 - **A draft's region has one name, which no other has,** and each town is listed under the name that the draft gives it. That a name is trimmed and has 1 to 40 characters is checked whenever one is made.
 - **An edit that's accepted changes just the towns that it names,** and puts them under the chosen region's name or the typed one. A new region or a new name never takes in another region's towns. An edit makes a new draft, so a refusal can't change the old one.
+- **"Follow the patients" moves a town only to the region that treated the most of its residents,** and more than its own did, by the draft as it stood. A tie between others goes to the name that sorts first. All such towns move if that leaves every region connected. Otherwise none that's held back could then move by itself, and their count is right.
+- **Its list has exactly the towns that changed region,** once each, with their old and new regions.
 - **No draft alters the official or the traveled map,** or their figures.
 - **The text of a draft's link reads back** with the same towns under the same names.
 - **The scorecard's figures are those of the year's counts,** for each column's specialty and the chosen urgency. A region's cell is marked exactly when it misses the target, the state's rows count the admissions that stay in their region, and beds are right to the nearest one.
@@ -79,6 +81,7 @@ These are only tested:
 - That towns are grouped by where their residents go: which merge comes first, and the share and the reason that the replay gives for it. They're compared with a slow model, with ties and a size limit.
 - That a started draft is a copy of the chosen map, and that a file, the address and Undo bring a draft back. Also that a damaged link is noticed, which its checksum is for.
 - Which edits are refused, which is compared with a slow model. Examples check the towns that are said to be cut off, names that differ only in their capitals, and the percentages that are shown before a move.
+- For "Follow the patients": that names sort alphabetically, the order of the list, and that a click is one step for Undo, or none. Also which towns are held back, such as that those which can move only together still do, and that the search for them ends.
 - That the page hands the rules the chosen year, care, target, size limit and draft, and the right towns for its table of bypasses. No proof covers a view.
 - That the official map has the state's towns and borders, and groups the towns as they're assigned.
 - An official or traveled region's name, any region's main hospital and population, the count of regions below the target, turning bed days into beds outside the scorecard, the overlaps and the ribbons.
@@ -93,10 +96,10 @@ These are only tested:
 - **Beds** are admissions times a made-up average stay for each specialty, over 365 days.
 - **Towns are neighbors** if they share at least 5 km of border.
 - **A region's label** moves off a hospital's mark if there's room nearby, and always off the pin and its town's name, even if it then has to be left out.
-- **One bad row refuses a whole file of counts,** such as an admission for a specialty that the hospital doesn't offer. Repeated rows are added together. A file may have 20 MB, though with 330,000 rows in one year it takes two or three seconds to change the care, and one to edit a draft.
+- **One bad row refuses a whole file of counts,** such as an admission for a specialty that the hospital doesn't offer. Repeated rows are added together. A file may have 20 MB, though with 330,000 rows in one year it takes two or three seconds to change the care, one to edit a draft and about two to follow the patients.
 
 ## The code
 
 In site/src, rules/ has the rules, made_up/ the state and its counts, drawing/ the geometry of the pictures, and views/ the markup. drafts.stet keeps the draft and its steps, and app.stet puts them all together.
 
-It uses Stet's look, data_table, zoomable, tabs, combobox, tooltips, dialog, icons, undo, and the file button and drop zone of uploads. The short lists in the side panel aren't data tables, since they're bar charts in a fixed order, and the tables below have the figures to sort. Toasts were left out, because a refusal should stay in sight beside its button, and Undo shouldn't expire. A town's moves aren't in a menu, so that their percentages can be compared at a glance.
+It uses Stet's look, data_table, zoomable, tabs, combobox, tooltips, dialog, icons, undo, and the file button and drop zone of uploads. The short lists in the side panel aren't data tables, since they're bar charts in a fixed order, and the tables below have the figures to sort. Nor is the list of towns that followed their patients, which is short sentences in a fixed order. Toasts were left out, because a refusal should stay in sight beside its button, and Undo shouldn't expire. A town's moves aren't in a menu, so that their percentages can be compared at a glance.
