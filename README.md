@@ -58,35 +58,42 @@ These must always hold:
 
 ## The rules, and what's proved
 
-These are proved for any towns, borders and counts, whenever the code returns an answer. That it doesn't panic instead is only tested. The claims are in site/src/rules, where whole_way.stet joins them from a year's counts to a region's figures, and in atlas.stet, selection.stet and made_up/state.stet.
+The rules below are proved for any towns, borders and counts. They share two gaps, which are only tested:
 
-- **Every town is in exactly one region, and every region is connected** by the borders that it's given. The list of regions has each one once, none is empty, and each town is under just one. That covers the official map, the traveled one, each step of the replay and any draft, however it was made.
-- **Towns are neighbors exactly when their shapes share a side of at least 5 km.** Making the shapes and measuring a side are only tested, against lengths that are worked out another way for every pair of towns.
-- **Admissions sent out equal admissions received** in the totals under each list of regions, and none is lost or counted twice. Each region's kept, sent and received admissions, and their bed days, are the sums of the right counts of the year, for the chosen specialty and urgency. All the maps are judged by the same counts and target.
-- **A trip counts as a bypass exactly when a nearer hospital offers its specialty,** and no hospital that offers it is nearer than the one that's named. Distances are right to the nearest kilometer. Nobody who's treated in their own town counts. The state's total of bypasses and each region's are the sums of just those trips.
-- **A selected region's lists have just its own trips,** whether imported, sent away or bypassing, and add up to the figures above them. The list of bypasses has one row for each route and specialty, with all of its admissions, and the largest first. The breakdowns by partner, kind of care and route add up too, and each row is there once, with just its own admissions. Working out a trip's partner and kind of care is only tested. The panel shows only the five largest routes and the six largest bypasses, so those add up to less.
+- **The page itself.** The proofs cover the calculations. They don't show that the page gives those the chosen year, care, target, size limit, draft and region, or that it draws their answers rightly.
+- **That there's an answer.** A proof holds whenever the code returns one, and doesn't rule out a panic. Only the merging is proved to end.
+
+### Proved
+
+- **Every town is in exactly one region, and every region is connected.** A list of regions has each one once, and none is empty. That covers the official map, the traveled one, each step of the replay and any draft, however it was made.
+- **Towns are neighbors exactly when their shapes share a side of at least 5 km.** Making the shapes and measuring a side are only tested.
+- **Admissions sent out equal admissions received** on every map, and none is lost or counted twice. What a region keeps, sends and receives, in admissions and in bed days, comes from the year's counts for the chosen specialty and urgency. All the maps are judged by the same counts and target.
+- **A trip counts as a bypass exactly when a nearer hospital offers its specialty.** The hospital that's named is the nearest that does, and distances are right to the nearest kilometer. Nobody who's treated in their own town counts. The state's total and each region's have just those trips.
+- **A selected region's lists have just its own trips,** and add up to the figures above them. Each row is there once, with all of its admissions, and the largest is first. The panel shows only the five largest routes and the six largest bypasses, so those add up to less. Which partner region or kind of care a trip is listed under is only tested.
 - **A region is marked exactly when it misses the target.** Its percentage is rounded down, so it reaches the target only if the region does.
-- **Merging goes on only while a region misses the target, and it ends.** At every step the region that joins is one that misses it, though the one that it joins may not be. A region is left below the target only if it has no neighbor that it could join within the size limit, and no region exceeds that limit.
+- **Only a region that misses the target is made to join another, and the merging ends.** No traveled region exceeds the size limit, and one is left below the target only if joining any neighbor would exceed it.
 - **The replay is the real merging.** Each step has the regions that the merges so far give, and the last has the traveled map's.
-- **A draft's region has one name, which no other has,** and each town is listed under the name that the draft gives it. That a name is trimmed and has 1 to 40 characters is checked whenever one is made.
+- **A draft's region has one name, which no other has,** and each town is listed under its region's name. What's proved is that no two names are exactly the same text. They can still look the same, as when one has a doubled space (REVIEWS.md, bug 2). That a name is trimmed and has 1 to 40 characters is checked whenever one is made.
 - **An edit that's accepted changes just the towns that it names,** and puts them under the chosen region's name or the typed one. A new region or a new name never takes in another region's towns. An edit makes a new draft, so a refusal can't change the old one.
-- **"Follow the patients" moves a town only to the region that treated the most of its residents,** and more than its own did, by the draft as it stood. A tie between others goes to the name that sorts first. All such towns move if that leaves every region connected. Otherwise none that's held back could then move by itself, and their count is right.
-- **Its list has exactly the towns that changed region,** once each, with their old and new regions.
+- **"Follow the patients" moves a town only to the region that treated the most of its residents,** and more than its own did, by the draft as it stood. A tie between others goes to the name that sorts first.
+- **Every such town moves, if all the moves together leave the regions connected.** Otherwise some are held back. Their count is right, and none of them could then move by itself. Several might still be able to move together (REVIEWS.md, bug 1).
+- **The list after that click has exactly the towns that changed region,** once each, with their old and new regions.
 - **No draft alters the official or the traveled map,** or their figures.
 - **The text of a draft's link reads back** with the same towns under the same names.
 - **The scorecard's figures are those of the year's counts,** for each column's specialty and the chosen urgency. A region's cell is marked exactly when it misses the target, the state's rows count the admissions that stay in their region, and beds are right to the nearest one.
 
-These are only tested:
+The claims are in site/src/rules, where whole_way.stet follows a year's counts through to a region's figures, and in atlas.stet, selection.stet and made_up/state.stet.
 
-- That towns are grouped by where their residents go: which merge comes first, and the share and the reason that the replay gives for it. They're compared with a slow model, with ties and a size limit.
-- That a started draft is a copy of the chosen map, and that a file, the address and Undo bring a draft back. Also that a damaged link is noticed, which its checksum is for.
-- Which edits are refused, which is compared with a slow model. Examples check the towns that are said to be cut off, names that differ only in their capitals, and the percentages that are shown before a move.
-- For "Follow the patients": that names sort alphabetically, the order of the list, and that a click is one step for Undo, or none. Also which towns are held back, such as that those which can move only together still do, and that the search for them ends.
-- That the page hands the rules the chosen year, care, target, size limit and draft, and the right towns for its table of bypasses. No proof covers a view.
-- That the official map has the state's towns and borders, and groups the towns as they're assigned.
-- An official or traveled region's name, any region's main hospital and population, the count of regions below the target, turning bed days into beds outside the scorecard, the overlaps and the ribbons.
-- Reading and writing CSV, and the made-up state and counts.
-- All that the page draws and does. Its tests open a year of ten rows, and compare the figures, lists, marks and flows with answers that were worked out by hand.
+### Only tested
+
+- **That towns are grouped by where their residents go.** Which merge comes first, and the share and the reason that the replay gives for it, are compared with a slower, simpler version of the rule.
+- **Keeping a draft:** that a new one is a copy of the chosen map, that a file, the address and Undo bring it back, and that a damaged link is noticed.
+- **Which edits are refused,** including names that differ only in their capitals, and which towns are said to be cut off. Also the percentages that are shown before a move.
+- **The rest of "Follow the patients":** which towns are held back, alphabetical order in ties and in the list, and that a click is one step for Undo, or none.
+- **The official map:** that it has the state's towns and borders, and puts each town in its assigned region.
+- **Other figures and names:** the whole state's percentages, the count of regions below the target, beds outside the scorecard, the overlaps and the ribbons. Also a region's main hospital and population, and an official or traveled region's name.
+- **Reading and writing CSV,** and the made-up state and counts.
+- **All that the page draws and does.** Its tests open a year of ten rows, and compare the figures, lists, marks and flows with answers that were worked out by hand.
 
 ## What the brief left open
 
