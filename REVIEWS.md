@@ -32,3 +32,26 @@ README.md allows each of these, but they could hurt a planner.
 - **Pasting a link usually empties Undo.** It's a step only if the link's other choices are the same as the page's. If even the selected town differs, the page loads again, with Undo turned off. The browser's Back does bring back the earlier draft.
 - **A doubled or shortened file opens without warning.** With the rows for 2026 pasted in twice, there are 661,298 admissions for 330,649, and so twice the beds. Cut at a row halfway down, the file gives 14% crossing an official boundary, for 21%. A draft's file that's cut in its last name gains a region, "Vale do Jat".
 - **The merging can give one region where several would do.** At `?target=89`, the traveled map is the whole state. Yet the official Vale do Jatobá (89%) and all the rest (97%) both meet that target.
+
+## 2027-01-09, a second look, at f450185
+
+One more bug was found, in the built page in Chromium. No figure or total was wrong, and no proved rule failed. The code hasn't changed since the review above, so its three bugs still stand.
+
+**Tried.** That review looked mostly at drafts, so this one looked at the rest. 100 views of the traveled and official maps were compared with a separate model, 60 with the made-up counts and 40 with random files, some sparse and full of ties. That covered the merging, a step of the replay, a region's partners, beds and flows, the tables of regions and bypasses, and the towns' download. 2,000 random clicks and keys, half of them at a phone's size, gave no error, and each of 50 reloads along the way restored the view. Also 29 odd files of counts, and one of 19 MB with every possible trip at the largest count (3 s to open, with the right total). Also a draft of 125 regions, names like formulas in the downloads, the tables' search and order, the replay's controls, zooming, dark mode, and where labels fall in windows from 390 to 1,920 pixels wide. Only Chromium was used.
+
+### Bug
+
+1. **On a laptop's screen, the traveled map puts a region's name and percentage on another region.**
+   - Input: with the page 1366 by 650 pixels, open `?specialty=general`, and look at the west of the map.
+   - Right: a label is on or beside its own region, or is left out, as others are when there's no room. A planner reads a region's share from it. A draft of the same map keeps its labels by their own land.
+   - Seen: "Vale do Carcará 76%" lies wholly inside Barra do Jatobá, right above that city's hospital, and clicking it selects Barra do Jatobá, which treats 86%. The name on Vale do Carcará's own land is "Barra do Jatobá", so the two read as swapped. "Itarema 84%" is under Vale do Caju's hospital, and clicking it selects Vale do Caju. At `?limit=10`, "Vale do Carcará ▼ 51%" is off its own land too, and partly on Barra do Jatobá, which meets the target.
+   - It depends on the size. Vale do Carcará's label is also misplaced at 1536 by 730, on a phone, and on the small map below even in a large window. The large map is right at 1366 by 768 and 1920 by 950. The lists and tooltips name the right regions.
+
+### For the owner to decide
+
+README.md allows each of these or doesn't say, but they could hurt a planner.
+
+- **A looser size limit can mark a region that a tighter one doesn't.** At `?limit=24`, all 7 traveled regions meet the target. At `?limit=25`, Pedra Sonora is marked at 69%, and its panel says "Joining any neighbor would break the size limit". That reads as if the limit were too tight, though the first map fits it. It follows from the settled rule that a merge may pull a region below the target.
+- **"Start a draft" and a reload lose the earlier draft for good.** Edit a draft, choose "As traveled", click "Start a draft", and reload. Nothing asks first, Undo is then off, and the browser's Back leaves the page. Only a link or a file that was saved earlier brings it back.
+- **A link to a view of opened counts shows other figures.** Open a file for 2018 and 2019, choose 2018, and reload or send the link. The address still says `?year=2018`, but the page shows the made-up 2026, with no notice beyond its usual subtitle and year. The downloads of the towns and the scorecard don't say which counts they're from either.
+- **Two things aren't shown on the map when they're asked for.** With the map zoomed in three times, "Find a town" selects Buriti Fundo but leaves it out of sight. And while the replay is paused, the panel still says of its trips "Point at one to see it on the map", but pointing shows nothing.
