@@ -1,7 +1,8 @@
 import test_tabs { BrowserTab, css, open_tab, role, wait }
 import ./app
 import ./drawing/arcs { Arc }
-import ./helpers { attributes, number_of, open_small_year, region_of }
+import ./helpers { attributes, number_of, open_small_year, region_of, town_drawn_at }
+import ./made_up/plane { Point }
 import ./made_up/state { towns }
 import ./rules/flows { Flow }
 
@@ -165,4 +166,61 @@ test "no official region's label covers a hospital" {
   hospitals = attributes(tab, ".hospital", "data-hospital")
   expect hospitals.has("Areia Clara") and tab.count(css(".map .labels text")) == 10
   expect overprinted(tab, hospitals.map(name => `[data-hospital="` + name + `"]`)) == []
+}
+
+const maps: List<Text> = [".map", ".small-official svg", ".small-traveled svg"]
+
+fn labeled(tab: BrowserTab, map: Str) -> List<Text> {
+  tab.texts(css("{map} .labels tspan:first-child"))
+}
+
+// Returns each label whose middle the browser has drawn on another region, or nearer to one.
+fn misplaced(tab: BrowserTab, map: Str) -> List<Text> {
+  // The viewBox is 730 by 660, and is centered on (375, 335).
+  frame = tab.bounding_box(css(map))
+  km = max(730.0 / frame.width, 660.0 / frame.height)
+  names = labeled(tab, map)
+  var found = List<Text>()
+  for i, box in tab.bounding_boxes(css("{map} .labels text")) {
+    town = town_drawn_at(Point {
+      x: 375.0 + km * (box.x + box.width / 2.0 - frame.x - frame.width / 2.0),
+      y: 335.0 + km * (box.y + box.height / 2.0 - frame.y - frame.height / 2.0),
+    })
+
+    under = tab.attribute(css("{map} [data-town='{towns[town].name}']"), "data-region") else ""
+    if under != names[i] { found.push("{names[i]} on {under}") }
+  }
+
+  found
+}
+
+test "no label's middle is on another region, on the large map or the small ones" {
+  set_time_limit(2m)
+  tab = open_tab(each("/?specialty=general", "/?limit=10"))
+  for (width, height) in [(1366, 650), (1440, 900), (390, 800)] {
+    tab.resize(width, height)
+    for map in maps { expect misplaced(tab, map) == [] }
+  }
+}
+
+test "on a laptop, the largest regions keep their labels among many small ones" {
+  tab = open_tab("/?specialty=general")
+  for (width, height) in [(1366, 650), (1440, 900)] {
+    tab.resize(width, height)
+    expect labeled(tab, ".map")[..7] == [
+      "Porto Araçá", "Santa Iolanda", "Serra da Glória", "Barra do Jatobá", "Pedra Sonora",
+      "Areia Clara", "Juazeiro Velho",
+    ]
+  }
+}
+
+test "with nothing chosen, every region has its label, on every map" {
+  set_time_limit(2m)
+  (scheme, count) = each(("traveled", 7), ("official", 10))
+  tab = open_tab("/?scheme={scheme}")
+  for (width, height) in [(1366, 650), (1440, 900), (390, 800)] {
+    tab.resize(width, height)
+    expect maps.map(map => labeled(tab, map).size) == [count, 10, 7]
+    for map in maps { expect misplaced(tab, map) == [] }
+  }
 }
