@@ -1,9 +1,11 @@
 import ../atlas { Comparison }
+import ../helpers { town_drawn_at }
 import ../made_up/admissions
 import ../made_up/state { borders }
 import ../rules/draft { Draft, Name }
 import ../rules/care { Care }
 import ../rules/editing { edited }
+import ../rules/flows { Percent }
 import ../rules/merging { Goal }
 import ../rules/study { Study }
 import ./marks { hospital_areas, hospital_radii }
@@ -54,4 +56,51 @@ test "a draft's large region keeps its label when it's given a long name" {
   draft = atlas.as_traveled(merging.outcome, study, 70).to_draft()
   renamed = edited(draft, towns, :rename(1, "Região Central do Vale de Santa Iolanda"))
   expect labels_of(atlas.as_drafted(renamed, study, 70), each(1.0, 1.3, 1.65)).size == 7
+}
+
+type Place = Size where it < 125
+type Letters = Size where 1 <= it <= 37
+
+// How large the words are drawn, from a wide screen that's zoomed in to a phone that isn't.
+const sizes: List<F64> = [0.12, 0.3, 0.54, 0.8, 1.0, 1.2, 1.43, 1.65, 1.7]
+
+test "on any map, at any size, a label's middle is on its own land or nearest to it" (
+  care: Care,
+  target: Percent,
+  limit: Place,
+  step: Place,
+  letters: Letters,
+  pinned: Place?,
+) {
+  set_time_limit(3m)
+  study = Study(towns, admissions.counts_in(2026), care)
+  merging = atlas.merge(study, Goal { target, most_towns: limit + 1 })
+  both = Comparison(2026, target, study, merging)
+  replayed = merging.after(min(step, merging.merges.size))
+  names = merging.outcome.region_of.map(region => Name("{"n".repeat(letters)}{region}"))
+  hospitals = hospital_areas(hospital_radii(study, 1.0))
+  for division in [
+    both.traveled,
+    both.official,
+    atlas.as_traveled(replayed, study, target),
+    atlas.as_drafted(Draft(borders, names), study, target),
+  ] {
+    expect_well_placed(labels_of(division, 1.65), 1.65)
+    for size in sizes {
+      pin = pinned.map(town => Pin { town, is_name_under: size < 0.55 })
+      labels = labels_among(division, hospitals, pin, size)
+      expect_well_placed(labels, size)
+      expect labels.all(
+        label => not label.covers(label.at, pin.map(it => [it.head(size)]) else [], size)
+      )
+    }
+  }
+}
+
+// The two lines reach from 12 pixels above `at` to 17 below it.
+fn expect_well_placed(labels: [Label], size: F64) {
+  for i, label in labels {
+    expect label.region.towns.has(town_drawn_at(Point { ..label.at, y: label.at.y + 2.5 * size }))
+    expect not label.crowds(label.at, labels[..i], size)
+  }
 }
