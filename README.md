@@ -43,6 +43,7 @@ The choices are kept in the address, so a view can be sent as a link. An opened 
 These must always hold:
 
 - However a draft was made, edited or opened, every town is in exactly one connected region, admissions sent equal admissions received, and just the regions that miss the target are marked.
+- No region's label has its middle on another region's land.
 - An edit moves only the towns that it names, a refusal changes nothing, and no draft alters the official or traveled figures.
 - A draft comes back from its link, its file or Undo with the same towns under the same names.
 - "Follow the patients" only ever moves a town to the region that treated the most of its residents. The towns that it lists are exactly those that changed region, and one Undo takes back the whole click.
@@ -72,6 +73,7 @@ The rules below are proved for any towns, borders and counts. They share two gap
 - **A selected region's lists have just its own trips,** and add up to the figures above them. Each row is there once, with all of its admissions, and the largest is first. The panel shows only the five largest routes and the six largest bypasses, so those add up to less. Which partner region or kind of care a trip is listed under is only tested.
 - **A region is marked exactly when it misses the target.** Its percentage is rounded down, so it reaches the target only if the region does.
 - **Only a region that misses the target is made to join another, and the merging ends.** No traveled region exceeds the size limit, and one is left below the target only if joining any neighbor would exceed it.
+- **No label is placed with its middle on another region,** or off the coast nearer to one. Finding whose land a point is on, where the browser draws that middle, and that a region gets a label at all are only tested.
 - **The replay is the real merging.** Each step has the regions that the merges so far give, and the last has the traveled map's.
 - **A draft's region has one name, which no other has,** and each town is listed under its region's name. What's proved is that no two names are exactly the same text. They can still look the same, as when one has a doubled space (REVIEWS.md, bug 2). That a name is trimmed and has 1 to 40 characters is checked whenever one is made.
 - **An edit that's accepted changes just the towns that it names,** and puts them under the chosen region's name or the typed one. A new region or a new name never takes in another region's towns. An edit makes a new draft, so a refusal can't change the old one.
@@ -82,7 +84,7 @@ The rules below are proved for any towns, borders and counts. They share two gap
 - **The text of a draft's link reads back** with the same towns under the same names.
 - **The scorecard's figures are those of the year's counts,** for each column's specialty and the chosen urgency. A region's cell is marked exactly when it misses the target, the state's rows count the admissions that stay in their region, and beds are right to the nearest one.
 
-The claims are in site/src/rules, where whole_way.stet follows a year's counts through to a region's figures, and in atlas.stet, selection.stet and made_up/state.stet.
+The claims are in site/src/rules, where whole_way.stet follows a year's counts through to a region's figures, and in atlas.stet, selection.stet, drawing/labels.stet and made_up/state.stet.
 
 ### Only tested
 
@@ -102,7 +104,7 @@ The claims are in site/src/rules, where whole_way.stet follows a year's counts t
 - **To pass a hospital** is to go to one that's farther from the home town, in any direction, by a straight line to the nearest kilometer. A region's bypasses are those of its residents, even if they stay inside it.
 - **Beds** are admissions times a made-up average stay for each specialty, over 365 days.
 - **Towns are neighbors** if they share at least 5 km of border.
-- **A region's label** moves off a hospital's mark if there's room nearby, and always off the pin and its town's name, even if it then has to be left out.
+- **A region's label** has its middle on its own land, or off the coast with its own land nearest, on every map and at any size. It keeps off other labels, the pin and the pin's town's name, and off a hospital's mark if there's room. If there's no such place within about 60 pixels of its usual one, it's left out, and the more populous region's label stays.
 - **One bad row refuses a whole file of counts,** such as an admission for a specialty that the hospital doesn't offer. Repeated rows are added together. A file may have 20 MB, though with 330,000 rows in one year it takes two or three seconds to change the care, one to edit a draft and about two to follow the patients.
 
 ## The code

@@ -203,6 +203,21 @@ test "no label's middle is on another region, on the large map or the small ones
   }
 }
 
+test "nor is one during the replay, zoomed in, or beside a pin" {
+  set_time_limit(2m)
+  tab = open_tab("/?specialty=general&town=Itarema")
+  tab.resize(1366, 650)
+  expect misplaced(tab, ".map") == []
+  for step in [0, 60] {
+    tab.type("Merges made", "{step}")
+    expect misplaced(tab, ".map") == []
+  }
+
+  tab.click("Zoom in")
+  wait(1s)
+  expect misplaced(tab, ".map") == []
+}
+
 test "on a laptop, the largest regions keep their labels among many small ones" {
   tab = open_tab("/?specialty=general")
   for (width, height) in [(1366, 650), (1440, 900)] {

@@ -5,6 +5,7 @@ import ../made_up/settlements { seat_of }
 import ../made_up/state { towns }
 import ../rules/regions { Region }
 import ./marks { Area, Pin, area_at, letter_width }
+import ./shapes { towns_at }
 
 pub data Label { region: Region, at: Point, half_width: F64 }
 
@@ -18,7 +19,7 @@ const nudges: List<Point> = List
 
 // The most populous regions choose first, and one whose name would cover another's goes without
 // until the map is zoomed in. `size` is how large the words are drawn, where 1 is usual.
-pub fn labels_of(division: Division, size: F64) -> List<Label> {
+fn usual_labels(division: Division, size: F64) -> List<Label> {
   var labels = List<Label>()
   for region in division.regions.all {
     // A draft's region was named on purpose, however small it is.
@@ -49,17 +50,20 @@ pub fn labels_of(division: Division, size: F64) -> List<Label> {
   labels
 }
 
-// Returns the labels for a map that has hospitals on it, and perhaps a pin.
+// Returns the labels for a map, which may have hospitals and a pin on it.
 pub fn labels_among(division: Division, hospitals: [Area], pin: Pin?, size: F64) -> List<Label> {
-  (usual, scheme) = (labels_of(division, size), division.scheme)
+  claim every label in result { is_at_home(label.region, label.at, size) }
+
+  (usual, scheme) = (usual_labels(division, size), division.scheme)
   pinned = pin else return moved_clear(usual, scheme, hospitals, [], size)
   labels = moved_clear(usual, scheme, hospitals, [pinned.head(size)], size)
   if towns_named_by(labels, scheme).has(pinned.town) { return labels }
   moved_clear(usual, scheme, hospitals, [pinned.head(size), pinned.name(size)], size)
 }
 
-// Moves each label that covers a hospital or the pin to the nearest clear place. If there's none,
-// it may cover a hospital, but it goes without rather than cover the pin.
+// Moves each label that's on another region, a hospital or the pin to the nearest clear place. If
+// there's none, it may cover a hospital, or else push a smaller region's label aside. It goes
+// without rather than cover the pin or leave home.
 fn moved_clear(
   labels: [Label],
   scheme: Scheme,
@@ -69,23 +73,17 @@ fn moved_clear(
 ) -> List<Label> {
   var placed = List<Label>()
   for i, label in labels {
-    if not label.covers(label.at, hospitals + pin, size) {
+    if not label.covers(label.at, hospitals + pin, size)
+        and not label.crowds(label.at, placed, size)
+        and is_at_home(label.region, label.at, size) {
       placed.push(label)
       continue
     }
 
-    places = ([label.at] + label.other_places(scheme, size)).filter(
-      at => not label.covers(at, pin, size)
-        and not label.crowds(at, placed, size)
-        and not label.crowds(at, labels[i + 1..], size)
-    )
-
-    // A traveled region's label only has to be near its hub. Any other has to be on its own land.
-    clear = places.first_where(
-      at => not label.covers(at, hospitals, size)
-        and (scheme == :traveled or is_in(label.region, at))
-    )
-    at = clear else places.first() else continue
+    places = ([label.at] + label.other_places(scheme, size))
+      .filter(at => not label.covers(at, pin, size) and not label.crowds(at, placed, size))
+      .sorted_by(at => (label.crowds(at, labels[i + 1..], size), label.covers(at, hospitals, size)))
+    at = places.first_where(it => is_at_home(label.region, it, size)) else continue
     placed.push(Label { ..label, at })
   }
 
@@ -96,7 +94,7 @@ fn Label.other_places(self, scheme: Scheme, size: F64) -> List<Point> {
   anchor = anchor_of(@region, scheme)
   nudges.map(nudge => Point {
     x: within_map(anchor.x + nudge.x * size, @half_width),
-    y: anchor.y + nudge.y * size,
+    y: (anchor.y + nudge.y * size).clamp(5.0 + 13.0 * size, 665.0 - 18.0 * size),
   })
 }
 
@@ -107,9 +105,15 @@ fn Label.covers(self, at: Point, areas: [Area], size: F64) -> Bool {
   areas.any(area => area.meets(name) or area.meets(share))
 }
 
-fn is_in(region: Region, point: Point) -> Bool {
-  towns.find_min_by(town => seat_of(town).distance(point)) is some(nearest)
-    and region.towns.any(town => town == nearest)
+// Whether the middle of a label at `at` is its region's. It keeps 2 pixels from any other region,
+// since the middle shifts with the font.
+fn is_at_home(region: Region, at: Point, size: F64) -> Bool {
+  is_in(region, Point { x: at.x, y: at.y + 2.5 * size }, margin: 2.0 * size)
+}
+
+// Whether a point is on the region's land, or off the coast with that land nearest.
+fn is_in(region: Region, point: Point, margin: F64 = 0.0) -> Bool {
+  towns_at(point, margin).all(town => region.towns.has(town))
 }
 
 fn anchor_of(region: Region, scheme: Scheme) -> Point {

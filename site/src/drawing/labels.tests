@@ -34,7 +34,7 @@ test "whichever town is pinned, labels keep off it and each other, and the offic
 test "a label that covers nothing stays where it was" {
   study = Study(towns, admissions.counts_in(2026), Care {})
   both = Comparison(2026, 70, study, atlas.merge(study, Goal { target: 70, most_towns: 125 }))
-  expect labels_among(both.official, [], none, 1.0) == labels_of(both.official, 1.0)
+  expect labels_among(both.official, [], none, 1.0) == usual_labels(both.official, 1.0)
 }
 
 test "a draft's label is on its own land, even if it's a ring round a town with no hospital" {
@@ -45,7 +45,7 @@ test "a draft's label is on its own land, even if it's a ring round a town with 
   })
 
   study = Study(towns, admissions.counts_in(2026), Care {})
-  labels = labels_of(atlas.as_drafted(Draft(borders, names), study, 70), 0.3)
+  labels = labels_among(atlas.as_drafted(Draft(borders, names), study, 70), [], none, 0.3)
   expect labels.map(label => label.region.name).sorted() == ["Hole", "Rest", "Ring"]
   expect labels.all(label => is_in(label.region, label.at))
 }
@@ -55,7 +55,8 @@ test "a draft's large region keeps its label when it's given a long name" {
   merging = atlas.merge(study, Goal { target: 70, most_towns: 125 })
   draft = atlas.as_traveled(merging.outcome, study, 70).to_draft()
   renamed = edited(draft, towns, :rename(1, "Região Central do Vale de Santa Iolanda"))
-  expect labels_of(atlas.as_drafted(renamed, study, 70), each(1.0, 1.3, 1.65)).size == 7
+  expect labels_among(atlas.as_drafted(renamed, study, 70), [], none, each(1.0, 1.3, 1.65)).size
+    == 7
 }
 
 type Place = Size where it < 125
@@ -85,7 +86,7 @@ test "on any map, at any size, a label's middle is on its own land or nearest to
     atlas.as_traveled(replayed, study, target),
     atlas.as_drafted(Draft(borders, names), study, target),
   ] {
-    expect_well_placed(labels_of(division, 1.65), 1.65)
+    expect_well_placed(labels_among(division, [], none, 1.65), 1.65)
     for size in sizes {
       pin = pinned.map(town => Pin { town, is_name_under: size < 0.55 })
       labels = labels_among(division, hospitals, pin, size)

@@ -1,11 +1,17 @@
 // The outlines of towns and regions, as SVG paths.
 import ../made_up/plane { Point, Side }
 import ../made_up/state { cells, towns }
+import ./marks { Area, area_at }
 
 // A side of a town, with the path that draws it. `beyond` is none at the edge of the state.
 data Edge { town: Size, beyond: Size?, path: Text }
 
-pub const town_shapes: List<Text> = cells.map(cell => "M{spell(cell.flat_map(winding))}Z")
+// A town's land as it's drawn, and the box round it.
+data Land { corners: List<Point>, box: Area }
+
+const lands: List<Land> = cells.map(land_of)
+
+pub const town_shapes: List<Text> = lands.map(land => "M{spell(land.corners)}Z")
 
 // The same with straight sides, for small maps.
 pub const plain_town_shapes: List<Text> =
@@ -33,6 +39,37 @@ pub fn outline(region_of: [Size], region: Size) -> Text {
     )
     .map(edge => edge.path)
     .join("")
+}
+
+// Returns the town whose land is under a point, or nearest to it off the coast, along with any
+// whose land is no more than `margin` farther.
+pub fn towns_at(point: Point, margin: F64) -> List<Size> {
+  // Measuring a shape is slow, so this looks no farther than it has to.
+  var reach = margin + 1.0
+  loop {
+    around = area_at(point, reach, -reach, reach)
+    var measured = List<(Size, F64)>()
+    for town, land in lands {
+      if land.box.meets(around) { measured.push((town, point.distance_to_shape(land.corners))) }
+    }
+
+    if measured.map(((_, km)) => km).min() is some(least) and least + margin < reach {
+      return measured.filter(((_, km)) => km <= least + margin).map(((town, _)) => town)
+    }
+
+    reach *= 2.0
+  }
+}
+
+// The corners are rounded as `spell` rounds them, which keeps the page small.
+fn land_of(cell: [Side]) -> Land {
+  corners = cell.flat_map(winding)
+    .map(it => Point { x: (it.x * 10.0).round() / 10.0, y: (it.y * 10.0).round() / 10.0 })
+  (xs, ys) = (corners.map(it => it.x).sorted(), corners.map(it => it.y).sorted())
+  Land {
+    corners,
+    box: Area { left: xs[0], top: ys[0], right: xs[xs.size - 1], bottom: ys[ys.size - 1] },
+  }
 }
 
 fn find_edges() -> List<Edge> {

@@ -20,6 +20,20 @@ pub fn Point.is_inside(self, polygon: [Point]) -> Bool {
   crossings % 2 == 1
 }
 
+// It's 0 for a point that's inside.
+pub fn Point.distance_to_shape(self, polygon: [Point]) -> F64 {
+  if @is_inside(polygon) { return 0.0 }
+  var nearest = @distance(polygon[0])
+  for i, a in polygon {
+    b = polygon[(i + 1) % polygon.size]
+    if a == b { continue }
+    share = beyond(self, a, b) / beyond(b, a, b)
+    nearest = min(nearest, @distance(a.toward(b, share.clamp(0.0, 1.0))))
+  }
+
+  nearest
+}
+
 // One side of a cell. `neighbor` is the site beyond it, or none at the edge of the world.
 pub data Side { start: Point, end: Point, neighbor: Size? }
 

@@ -1,7 +1,7 @@
 // Two maps next to each other, with ribbons that follow the towns from one to the other.
 import unicode
 import ../atlas { Comparison, Division, Scheme }
-import ../drawing/labels { labels_of }
+import ../drawing/labels { labels_among }
 import ../drawing/ribbons { Block, chart_height, chart_of }
 import ../made_up/state { towns }
 import ../rules/trade { towns_led_from_outside }
@@ -41,7 +41,7 @@ view SmallMap(division: Division, on.select: Size) {
   <figure class="small-{division.scheme.name}">
     <svg viewBox="10 5 730 660" role="img" aria-label="Small map, {division.scheme.label}">
       <Land division={division} selection={none} on.select={on.select(value)}/>
-      <Labels labels={labels_of(division, label_size)} size={label_size}/>
+      <Labels labels={labels_among(division, [], none, label_size)} size={label_size}/>
     </svg>
     <figcaption>
       <strong>"{division.scheme.label}: "</strong>
