@@ -1,3 +1,5 @@
+import codec
+import crc
 import test_tabs { BrowserTab, css, open_tab }
 import ./drawing/shapes { town_shapes }
 import ./made_up/official { OfficialRegion, assigned }
@@ -125,4 +127,11 @@ fn km_to_edge(point: Point, corners: [Point]) -> F64 {
       )
       .min()
     else panic("a town has sides")
+}
+
+// The text of a draft's link that has this JSON in it, under the right checksum.
+pub fn signed(body: Str) -> Text {
+  var bytes = List<u8>()
+  bytes.put_be32(crc.crc32(0, body))
+  codec.base64_url(concat([bytes, body]))
 }

@@ -1,3 +1,4 @@
+import ../helpers { signed }
 import ./draft { name_from }
 
 // Three towns in a row.
@@ -17,12 +18,6 @@ test "a link that's cut short, or has any one letter changed, is refused" {
       expect changed == link or read_link(3, row, changed) is none
     }
   }
-}
-
-fn signed(body: Str) -> Text {
-  var bytes = List<u8>()
-  bytes.put_be32(crc.crc32(0, body))
-  codec.base64_url(concat([bytes, body]))
 }
 
 // Links that have been sent have to go on opening, so this is written out.
