@@ -33,7 +33,9 @@ The choices are kept in the address, so a view can be sent as a link. An opened 
   - A town stays if its own region ties for the most, or if it has no admissions. A tie between others goes to the first name in alphabetical order, ignoring capitals and accents. Of names that differ only in an accent, the one without it is first.
   - If all the moves together leave every region connected, all are made. Otherwise some towns are held back where they were, and never sent to a second choice. None of them could then move by itself, though they may not be the fewest possible.
   - The page says how many towns moved, and lists them alphabetically with their old and new regions, until the next step or click. The click is one step for Undo, or none if no town moves.
-- **Names** are trimmed, have 1 to 40 characters, and differ from each other. An accented letter is one character, however it was typed.
+- **Names** are tidied, whether they're typed, in a file or in a link that was saved earlier. Characters that show nothing are dropped, such as a zero-width space, a soft hyphen or the joiners in an emoji. Then each run of white space becomes one ordinary space, and the ends are trimmed. The result has 1 to 40 characters, and differs from the other names. An accented letter is one character, however it was typed.
+  - In a file or a link, towns whose names become the same are one region. A link whose names or regions are then refused is damaged.
+  - Letters of different alphabets still differ, however alike they look, so a Cyrillic "о" in place of a Latin "o" makes another name. So does leaving a space out altogether, as in "LitoralSul".
 - **"Undo"** takes back one step at a time, as far back as the page's loading. Starting a draft, opening one and pasting another draft's link are steps too.
 - **The whole state's panel** gives the share of admissions that cross the draft's boundaries, while the draft is shown.
 - **The scorecard** has each draft region's share for all specialties and for each one, in the chosen year and urgency, and the beds that its residents fill anywhere. Its two closing rows are the whole state's, and aren't marked. Their beds are rounded from the state's total, so the regions' may add up to a little more or less. It downloads with its marks.
@@ -43,6 +45,7 @@ The choices are kept in the address, so a view can be sent as a link. An opened 
 These must always hold:
 
 - However a draft was made, edited or opened, every town is in exactly one connected region, admissions sent equal admissions received, and just the regions that miss the target are marked.
+- No two of a draft's names differ only in their capitals, their kind or amount of spacing, or characters that show nothing.
 - No region's label has its middle on another region's land.
 - An edit moves only the towns that it names, a refusal changes nothing, and no draft alters the official or traveled figures.
 - A draft comes back from its link, its file or Undo with the same towns under the same names.
@@ -75,7 +78,7 @@ The rules below are proved for any towns, borders and counts. They share two gap
 - **Only a region that misses the target is made to join another, and the merging ends.** No traveled region exceeds the size limit, and one is left below the target only if joining any neighbor would exceed it.
 - **No label is placed with its middle on another region,** or off the coast nearer to one. Finding whose land a point is on, where the browser draws that middle, and that a region gets a label at all are only tested.
 - **The replay is the real merging.** Each step has the regions that the merges so far give, and the last has the traveled map's.
-- **A draft's region has one name, which no other has,** and each town is listed under its region's name. What's proved is that no two names are exactly the same text. They can still look the same, as when one has a doubled space (REVIEWS.md, bug 2). That a name is trimmed and has 1 to 40 characters is checked whenever one is made.
+- **A draft's region has one name, which no other has,** even in other capitals, and each town is listed under its region's name. That a name is tidy and has 1 to 40 characters is checked whenever one is made. Which characters the tidying drops or turns into a space is only tested.
 - **An edit that's accepted changes just the towns that it names,** and puts them under the chosen region's name or the typed one. A new region or a new name never takes in another region's towns. An edit makes a new draft, so a refusal can't change the old one.
 - **"Follow the patients" moves a town only to the region that treated the most of its residents,** and more than its own did, by the draft as it stood. A tie between others goes to the name that sorts first.
 - **Every such town moves, if all the moves together leave the regions connected.** Otherwise some are held back. Their count is right, and none of them could then move by itself. Several might still be able to move together (REVIEWS.md, bug 1).
@@ -89,8 +92,8 @@ The claims are in site/src/rules, where whole_way.stet follows a year's counts t
 ### Only tested
 
 - **That towns are grouped by where their residents go.** Which merge comes first, and the share and the reason that the replay gives for it, are compared with a slower, simpler version of the rule.
-- **Keeping a draft:** that a new one is a copy of the chosen map, that a file, the address and Undo bring it back, and that a damaged link is noticed.
-- **Which edits are refused,** including names that differ only in their capitals, and which towns are said to be cut off. Also the percentages that are shown before a move.
+- **Keeping a draft:** that a new one is a copy of the chosen map, that a file, the address and Undo bring it back, that an earlier link's names are tidied, and that a damaged link is noticed.
+- **Which edits are refused,** and which towns are said to be cut off. Also the percentages that are shown before a move.
 - **The rest of "Follow the patients":** which towns are held back, alphabetical order in ties and in the list, and that a click is one step for Undo, or none.
 - **The official map:** that it has the state's towns and borders, and puts each town in its assigned region.
 - **Other figures and names:** the whole state's percentages, the count of regions below the target, beds outside the scorecard, the overlaps and the ribbons. Also a region's main hospital and population, and an official or traveled region's name.

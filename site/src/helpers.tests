@@ -5,6 +5,7 @@ import ./drawing/shapes { town_shapes }
 import ./made_up/official { OfficialRegion, assigned }
 import ./made_up/plane { Point }
 import ./made_up/state { towns }
+import ./rules/draft { Name, name_from }
 
 pub const header = "year,home,hospital,specialty,urgency,admissions\n"
 
@@ -135,3 +136,6 @@ pub fn signed(body: Str) -> Text {
   bytes.put_be32(crc.crc32(0, body))
   codec.base64_url(concat([bytes, body]))
 }
+
+// A literal can't be a Name, since the compiler can't tidy one to see that it's unchanged.
+pub fn named(typed: [Text]) -> List<Name> { typed.map(it => name_from(it)) }

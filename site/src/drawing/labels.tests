@@ -2,7 +2,7 @@ import ../atlas { Comparison }
 import ../helpers { town_drawn_at }
 import ../made_up/admissions
 import ../made_up/state { borders }
-import ../rules/draft { Draft, Name }
+import ../rules/draft { Draft, name_from }
 import ../rules/care { Care }
 import ../rules/editing { edited }
 import ../rules/flows { Percent }
@@ -41,7 +41,7 @@ test "a draft's label is on its own land, even if it's a ring round a town with 
   hole = towns.find_where(town => town.name == "Jacitinã") else panic("that's a town")
   names = List.filled_by(towns.size, town => {
     is_next_door = borders.any(it => [it.a, it.b].has(hole) and [it.a, it.b].has(town))
-    if town == hole { Name("Hole") } else if is_next_door { Name("Ring") } else { Name("Rest") }
+    name_from(if town == hole { "Hole" } else if is_next_door { "Ring" } else { "Rest" })
   })
 
   study = Study(towns, admissions.counts_in(2026), Care {})
@@ -78,7 +78,7 @@ test "on any map, at any size, a label's middle is on its own land or nearest to
   merging = atlas.merge(study, Goal { target, most_towns: limit + 1 })
   both = Comparison(2026, target, study, merging)
   replayed = merging.after(min(step, merging.merges.size))
-  names = merging.outcome.region_of.map(region => Name("{"n".repeat(letters)}{region}"))
+  names = merging.outcome.region_of.map(region => name_from("{"n".repeat(letters)}{region}"))
   hospitals = hospital_areas(hospital_radii(study, 1.0))
   for division in [
     both.traveled,

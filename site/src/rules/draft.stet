@@ -6,7 +6,7 @@ import ./town { Town }
 
 pub const longest_name = 40
 
-pub type Name = Text where 1 <= it.char_count() <= longest_name and unicode.trim(it) == it
+pub type Name = Text where 1 <= it.char_count() <= longest_name and tidied(it) == it
 
 pub type Refusal =
   | empty_name
@@ -30,16 +30,39 @@ pub fn Refusal.message(self, towns: [Town]) -> Text {
   }
 }
 
-// An accented letter counts as one character, however it was typed.
+// Every name comes through here, whether it's typed, in a file or in a link.
 pub fn name_from(typed: Str) -> Name fails Refusal {
-  claim succeeds == (1 <= unicode.trim(unicode.nfc(typed)).char_count() <= 40)
-  claim if succeeds { result == unicode.trim(unicode.nfc(typed)) }
+  claim succeeds == (1 <= tidied(typed).char_count() <= 40)
+  claim if succeeds { result == tidied(typed) }
+  claim if Name.of(typed) is some(name) { succeeds and result == name }
 
-  composed = unicode.nfc(typed)
-  name = unicode.trim(composed)
+  name = tidied(typed)
   if name.char_count() == 0 { fail Refusal.empty_name }
   if name.char_count() > longest_name { fail Refusal.long_name(name) }
-  Text(name)
+  name
+}
+
+// Returns what a reader sees of a name: its words, with one ordinary space between them. An
+// accented letter becomes one character, however it was typed.
+fn tidied(typed: Str) -> Text {
+  var shown = ""
+  for letter in typed.chars {
+    // A Braille cell with no dots isn't white space to Unicode, but looks just like it.
+    if letter.is_space() or letter == '\u{2800}' {
+      shown.push(' ')
+    } else if not shows_nothing(letter) {
+      shown.push_char(letter)
+    }
+  }
+
+  unicode.nfc(shown).words().list().join(" ")
+}
+
+// The range has the marks that a word processor leaves for a note or a picture.
+fn shows_nothing(letter: Char) -> Bool {
+  unicode.is_default_ignorable(letter)
+    or unicode.category(letter) == :control
+    or letter is '\u{fff9}'..='\u{fffc}'
 }
 
 // `names` has the name of each town's region.
@@ -80,10 +103,19 @@ pub fn Draft.new(borders: [Border], names: [Name]) -> Draft fails Refusal {
   Draft { partition, names }
 }
 
-// Returns two names that differ only in their capitals.
+// Returns two names that differ only in their capitals. Names are tidy, so none differ only in
+// their spacing or in characters that show nothing.
 fn look_alike(names: [Name]) -> (Name, Name)? {
+  claim if result is none {
+    every a in names {
+      every b in names { a == b or unicode.name_key(a) != unicode.name_key(b) }
+    }
+  }
+
   var spellings = Map<Text, Name>()
-  for name in names {
+  for at, name in names {
+    invariant every earlier in names[..at] { spellings.get(unicode.name_key(earlier)) == earlier }
+
     first = spellings.get_or_insert(unicode.name_key(name), name)
     if first != name { return (first, name) }
   }

@@ -1,3 +1,5 @@
+import ../helpers { named }
+
 // Three towns in a row.
 const towns: List<Town> =
   ["São José", "Poço, Fundo", "Aldeia"].map(name => Town { name, x: 0, y: 0, population: 1 })
@@ -46,7 +48,7 @@ test "so does one whose names are made of what CSV and spreadsheets treat specia
 }
 
 test "a name can't run as a formula" {
-  expect write_draft(towns, Draft(row, ["=1+1", "B", "B"])).contains("'=1+1")
+  expect write_draft(towns, Draft(row, named(["=1+1", "B", "B"]))).contains("'=1+1")
 }
 
 test "a spreadsheet's semicolons, order of columns and rows, capitals and blank rows are all fine" {

@@ -2,11 +2,11 @@
 import codec
 import crc
 import json { Json }
-import ./draft { Draft, Name, names_are_enough }
+import ./draft { Draft, Name, name_from, names_are_enough }
 import ./partition { Border }
 
 // Each name is written once, and `regions` has the place of each town's among them.
-data Packed { names: List<Name>, regions: List<Size> }
+data Packed { names: List<Text>, regions: List<Size> }
 
 Packed is Json
 
@@ -48,6 +48,7 @@ pub proof fn link_reads_back(draft: Draft) {
 fn pack(names: [Name]) -> Packed {
   claim result.regions.size == names.size
   claim every town, place in result.regions { result.names.get(place) == names[town] }
+  claim every name in result.names { Name.of(name) is not none }
 
   var packed = Packed { names: [], regions: [] }
   for name in names {
@@ -62,7 +63,16 @@ fn pack(names: [Name]) -> Packed {
   packed
 }
 
+// An older link's names may not be tidy, and two that become the same are then one region.
 fn unpack(packed: Packed) -> List<Name>? {
+  claim if every name in packed.names { Name.of(name) is not none }
+      and every place in packed.regions { place < packed.names.size } {
+    result is some(found)
+      and found.size == packed.regions.size
+      and every town, place in packed.regions { packed.names.get(place) == found[town] }
+  }
+
   if packed.regions.any(place => place >= packed.names.size) { return none }
-  packed.regions.map(place => packed.names[place])
+  names = packed.names.map(name => name_from(name)) catch _ { return none }
+  packed.regions.map(place => names[place])
 }

@@ -1,4 +1,4 @@
-import ../helpers { signed }
+import ../helpers { named, signed }
 import ./draft { name_from }
 
 // Three towns in a row.
@@ -10,7 +10,7 @@ test "a draft comes back from its link, whatever its names" (west: Text, east: T
 }
 
 test "a link that's cut short, or has any one letter changed, is refused" {
-  link = write_link(Draft(row, ["Sertão", "Sertão", `Centro, "Sul" & São João`]))
+  link = write_link(Draft(row, named(["Sertão", "Sertão", `Centro, "Sul" & São João`])))
   for at in 0..link.size {
     expect read_link(3, row, link[..at]) is none
     for letter in "ABCDQgw019-_ é".chars {
@@ -26,6 +26,11 @@ test "the format stays as it is" {
   expect read_link(3, row, link)?.names == ["A", "A", "B"]
 }
 
+test "a link's names are tidied like any others" {
+  link = signed(`{"names":["A"," B"],"regions":[0,1,1]}`)
+  expect read_link(3, row, link)?.names == ["A", "B", "B"]
+}
+
 test "a right checksum doesn't let in a draft that breaks the rules" {
   body = each(
     `{"names":["A","B"],"regions":[0,1,0]}`,
@@ -33,7 +38,8 @@ test "a right checksum doesn't let in a draft that breaks the rules" {
     `{"names":["A","B"],"regions":[0,1,1,1]}`,
     `{"names":["A","B"],"regions":[0,1,2]}`,
     `{"names":["A",""],"regions":[0,1,1]}`,
-    `{"names":["A"," B"],"regions":[0,1,1]}`,
+    `{"names":["A"," a"],"regions":[0,1,1]}`,
+    `{"names":["A","B"," A"],"regions":[0,1,2]}`,
     `{"names":["A","a"],"regions":[0,1,1]}`,
   )
   expect read_link(3, row, signed(body)) is none

@@ -1,4 +1,4 @@
-import ./draft { name_from }
+import ../helpers { named }
 import ./partition { Border }
 
 // Four towns in a row.
@@ -11,7 +11,7 @@ fn trip(home: Size, hospital: Size, admissions: Size) -> Count {
 // The first town's favorite, if its residents have these admissions in each town.
 fn favorite(names: [Text], admissions: [Size]) -> Text {
   counts = List.filled_by(admissions.size, hospital => trip(0, hospital, admissions[hospital]))
-  favorites(Draft(row, names.map(name => name_from(name))), counts)[0]
+  favorites(Draft(row, named(names)), counts)[0]
 }
 
 test "a region's hospitals count together, and a town's own counts for its region" {
@@ -37,9 +37,9 @@ type Few = Size where it < 3
 test "every town's favorite is the one that a plain model gives" (
   trips: List<(Place, Place, Few)>,
 ) {
-  names: List<Name> = each(["c", "B", "B", "á"], ["á", "D", "c", "B"], ["B", "B", "á", "á"])
+  names = named(each(["c", "B", "B", "á"], ["á", "D", "c", "B"], ["B", "B", "á", "á"]))
   counts = trips.map(((home, hospital, admissions)) => trip(home, hospital, admissions))
-  in_order: List<Name> = ["á", "B", "c", "D"]
+  in_order = named(["á", "B", "c", "D"])
   for town, found in favorites(Draft(row, names), counts) {
     choices = [copy names[town]] + in_order
     totals =

@@ -1,5 +1,7 @@
+import ../helpers { named }
 import ./care { Care }
 import ./counts { Count }
+import ./draft { name_from }
 import ./partition { Border }
 
 // Five towns in a row.
@@ -14,7 +16,7 @@ const towns: List<Town> = ["Sul", "Barra", "Água", "Alto", "Norte"].map(name =>
 })
 
 // Each town's residents are all treated in the town that `hospitals` has for it.
-fn followed(names: [Name], hospitals: [Size]) -> Followed {
+fn followed(names: [Text], hospitals: [Size]) -> Followed {
   counts = List.filled_by(5, home => Count {
     home,
     hospital: hospitals[home],
@@ -23,7 +25,7 @@ fn followed(names: [Name], hospitals: [Size]) -> Followed {
     admissions: 1,
   })
 
-  follow_patients(Draft(row, names), towns, Study(towns, counts, Care {}))
+  follow_patients(Draft(row, named(names)), towns, Study(towns, counts, Care {}))
 }
 
 test "the moves are in alphabetical order, whatever the towns' accents" {
@@ -36,5 +38,6 @@ test "the moves are in alphabetical order, whatever the towns' accents" {
 test "a town that's held back is counted and not listed" {
   outcome = followed(["A", "B", "B", "C", "C"], [0, 0, 2, 3, 0])
   expect outcome.draft.names.join("") == "AABCC"
-  expect outcome.moves == [Move { town: 1, from: "B", to: "A" }] and outcome.held_back == 1
+  expect outcome.moves == [Move { town: 1, from: name_from("B"), to: name_from("A") }]
+    and outcome.held_back == 1
 }

@@ -1,6 +1,6 @@
 // However a name is spaced, and whatever is hidden in it, it's the name that a reader sees.
 import json
-import ../helpers { signed }
+import ../helpers { named, signed }
 import ./draft { Draft }
 import ./draft_file { read_draft }
 import ./draft_link { read_link }
@@ -61,7 +61,7 @@ fn spelled(between: (Gap, List<Gap>), ends: [Gap], hidden: [(Place, Hidden)]) ->
 
 // The draft that two towns get with these names, from typing, from a file and from a link.
 fn each_way(west: Str, east: Str) -> List<Draft?> {
-  start = Draft(pair, ["A", "B"])
+  start = Draft(pair, named(["A", "B"]))
   typed: Draft? = edited(edited(start, towns, :rename(0, west)), towns, :rename(1, east)) catch _ {
     none
   }
@@ -80,7 +80,8 @@ test "a name that's typed, filed or linked is the one that shows, and can't pass
   hidden: List<(Place, Hidden)>,
 ) {
   name = spelled(between, ends, hidden)
-  (apart, together) = (Draft(pair, ["Sul", "São Zé"]), Draft(pair, ["São Zé", "São Zé"]))
+  (apart, together) =
+    (Draft(pair, named(["Sul", "São Zé"])), Draft(pair, named(["São Zé", "São Zé"])))
   expect each_way("Sul", name) == [apart, apart, apart]
   expect each_way("São Zé", name) == [none, together, together]
   expect each_way("SÃO ZÉ", name) == [none, none, none]
