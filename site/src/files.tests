@@ -1,6 +1,6 @@
-import test_tabs { css, open_tab }
+import test_tabs { BrowserTab, css, open_tab, role }
 import ./app
-import ./helpers { header, open_file }
+import ./helpers { draft_summary, header, open_file, totals }
 
 with test_tabs
 
@@ -69,4 +69,58 @@ test "whatever a file puts on the page fits a phone" {
   expect tab.has_text(css("body"), "w".repeat(60))
   expect not tab.overflows_horizontally(css("html"))
   expect tab.count(css("dialog")) == 0 or not tab.overflows_horizontally(css("dialog"))
+}
+
+const my_counts = """
+  2018,Jacitinã,Santa Iolanda,general,urgent,30
+  2018,Jacitinã,Umburana,general,urgent,70
+  2019,Jacitinã,Umburana,general,urgent,50
+  """
+
+fn has_notice(tab: BrowserTab) -> Bool {
+  tab.texts(role(:alert)).has(
+    "This view was of an opened file, but these are the made-up counts. Opening the file brings the view back."
+  )
+}
+
+fn crossing(tab: BrowserTab) -> Text { tab.texts(css(".panel h2"))[0].cut(' ').0 }
+
+test "a link to opened counts says that it shows the made-up ones, until the file is opened" {
+  set_time_limit(2m)
+  tab = open_tab("/")
+  open_file(tab, "mine.csv", header + my_counts)
+  tab.type("Year", "2018")
+  expect crossing(tab) == "30%" and tab.count(role(:alert)) == 0
+  colleague = open_tab(tab.address(), browser: "theirs")
+  expect has_notice(colleague) and crossing(colleague) == "21%"
+  for _ in 0..2 {
+    tab.reload()
+    expect has_notice(tab) and crossing(tab) == "21%" and tab.value("Year") == "2026"
+  }
+
+  open_file(tab, "mine.csv", header + my_counts)
+  expect tab.count(role(:alert)) == 0 and crossing(tab) == "30%" and tab.value("Year") == "2018"
+  tab.click("Open counts")
+  tab.click("Use the made-up counts")
+  tab.reload()
+  expect tab.count(role(:alert)) == 0 and tab.address() == "/?year=2018"
+}
+
+test "the link's draft and choices still apply, and outlast the notice" {
+  set_time_limit(2m)
+  tab = open_tab("/?scheme=official")
+  open_file(tab, "mine.csv", header + my_counts)
+  tab.click("Start a draft")
+  tab.reload()
+  expect has_notice(tab) and draft_summary(tab) == (10, 5, totals("69,799"))
+  tab.click("Oncology")
+  expect has_notice(tab)
+  tab.click("Dismiss")
+  tab.reload()
+  expect tab.count(role(:alert)) == 0 and tab.count(css(".map.draft")) == 1
+  expect tab.attribute("Oncology", "aria-pressed") == "true"
+}
+
+test "a link from a page where no counts were opened gives no notice" {
+  expect open_tab(each("/?year=2025", "/?year=2018")).count(role(:alert)) == 0
 }
