@@ -1,4 +1,4 @@
-import test_tabs { BrowserTab, css, open_tab, role }
+import test_tabs { BrowserTab, css, open_tab, role, wait }
 import ./app
 import ./helpers { draft_summary, header, open_file, totals }
 
@@ -123,4 +123,62 @@ test "the link's draft and choices still apply, and outlast the notice" {
 
 test "a link from a page where no counts were opened gives no notice" {
   expect open_tab(each("/?year=2025", "/?year=2018")).count(role(:alert)) == 0
+}
+
+type Step = open | open_bad | use_made_up | dismiss | choose | start_draft | undo | reload
+type Steps = List<Step> where it.size <= 8
+
+// Whose counts the person has been looking at, and whether the page still has them.
+type Counts = made_up | opened | lost
+
+test "whatever is done, no view of opened counts turns into the made-up ones unannounced" (
+  steps: Steps,
+) {
+  set_time_limit(5m)
+  tab = open_tab("/")
+  var counts = Counts.made_up
+  for step in [Step.open] + steps {
+    match step {
+      :open => {
+        open_file(tab, "secret.csv", header + my_counts)
+        counts = :opened
+      }
+      :open_bad => {
+        open_file(tab, "secret.csv", header)
+        tab.click("Close")
+      }
+      :use_made_up => if counts == :opened {
+        tab.click("Open counts")
+        tab.click("Use the made-up counts")
+        counts = :made_up
+      }
+      :dismiss => if counts == :lost {
+        tab.click("Dismiss")
+        counts = :made_up
+      }
+      :choose => tab.click("Urgent")
+      :start_draft => if tab.is_enabled("Start a draft") { tab.click("Start a draft") }
+      :undo => if tab.is_visible("Undo") and tab.is_enabled("Undo") { tab.click("Undo") }
+      :reload => {
+        tab.reload()
+        if counts == :opened { counts = :lost }
+      }
+    }
+
+    expect has_notice(tab) == (counts == :lost)
+    expect not tab.address().contains("secret")
+  }
+
+  expect has_notice(open_tab(tab.address(), browser: "theirs")) == (counts != :made_up)
+}
+
+test "an address that Back returns to while counts are open says so too" {
+  tab = open_tab("/")
+  tab.visit("/#draft=xyz")
+  open_file(tab, "mine.csv", header + my_counts)
+  tab.back()
+  wait(1s)
+  expect tab.has_text(css("hgroup"), "mine.csv")
+  tab.reload()
+  expect has_notice(tab)
 }
