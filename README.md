@@ -21,7 +21,7 @@ It's a web page with no server, written in Stet. Stet's pages are experimental, 
 - **Draft one map** for all care, as below.
 - **Open counts** of your own for these towns, as a CSV file. Download a year to start from.
 
-The choices are kept in the address, so a view can be sent as a link. An opened file of counts isn't, and lasts only until the page is reloaded.
+The choices are kept in the address, so a view can be sent as a link. An opened file of counts isn't, nor is its name, and it lasts only until the page is reloaded. The address says just that counts were opened. It then loads with its choices and draft on the made-up counts, under a notice that says so. The notice stays, through changes of choice and reloads, until it's dismissed or counts are opened. After "Dismiss" or "Use the made-up counts", the address no longer gives it.
 
 ## Drafts
 

@@ -12,10 +12,11 @@ import ./selection { Lens, Selection }
 import ./views/controls {
   GoalSliders, Limit, SpecialtyPicker, Target, UrgencyPicker, goal_of, no_limit,
 }
-import ./views/draft_bar { DamagedLink, DraftButtons }
+import ./views/draft_bar { DraftButtons }
 import ./views/masthead { Masthead }
 import ./views/method { Method }
 import ./views/moved_towns { MovedTowns }
+import ./views/notices { DamagedLink, MissingCounts }
 import ./views/overview { Overview }
 import ./views/region_panel { RegionPanel }
 import ./views/scorecard { Scorecard }
@@ -35,6 +36,7 @@ view Page(
   edit town: Text = "",
   edit lens: Lens = :sends,
   edit sheet: Sheet = :official,
+  edit opened: Bool = false,
 ) at "/" {
   var bypass_query = Query {}
 
@@ -53,6 +55,19 @@ view Page(
     restart on @selection
 
     spotlight.clear()
+  }
+
+  // The address can't hold opened counts, so it says that the view is of some. That includes an
+  // earlier address that Back returns to.
+  task mark_address {
+    restart on dataset.file_name, @opened
+
+    if dataset.file_name is not none { @opened = true }
+  }
+
+  fn use_made_up_counts() {
+    dataset.close()
+    @opened = false
   }
 
   fn select(chosen_scheme: Scheme, number: Size) {
@@ -103,7 +118,7 @@ view Page(
   }
 
   <div on.keydown.escape={if not event.in_text_field and not has_open_menu() { @town = "" }}>
-    <Masthead year={@shown_year} on.year={@year = value}>
+    <Masthead year={@shown_year} on.year={@year = value} on.use_made_up={use_made_up_counts()}>
       <DraftButtons
         can_start={@shown_scheme != :draft}
         on.start={start_draft()}
@@ -111,6 +126,9 @@ view Page(
         on.undo={undo()}
       />
     </Masthead>
+    if @opened and dataset.file_name is none {
+      <MissingCounts on.dismiss={use_made_up_counts()}/>
+    }
     // A link that asks for the draft and has none has lost its end.
     if drafts.is_damaged or @scheme != @shown_scheme {
       <DamagedLink on.dismiss={dismiss_damage()}/>

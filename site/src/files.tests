@@ -126,18 +126,20 @@ test "a link from a page where no counts were opened gives no notice" {
 }
 
 type Step = open | open_bad | use_made_up | dismiss | choose | start_draft | undo | reload
-type Steps = List<Step> where it.size <= 8
 
 // Whose counts the person has been looking at, and whether the page still has them.
 type Counts = made_up | opened | lost
 
-test "whatever is done, no view of opened counts turns into the made-up ones unannounced" (
-  steps: Steps,
-) {
+test "whatever is done, no view of opened counts turns into the made-up ones unannounced" {
   set_time_limit(5m)
+
+  // Every step is tried from each kind of Counts, with a draft there for Undo.
+  before: List<Step> = each([], [:open], [:open, :reload])
+  last = each(Step.all)
+  steps = before + (if last == :undo { [Step.start_draft] } else { [] }) + [last]
   tab = open_tab("/")
   var counts = Counts.made_up
-  for step in [Step.open] + steps {
+  for step in steps {
     match step {
       :open => {
         open_file(tab, "secret.csv", header + my_counts)

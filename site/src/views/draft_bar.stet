@@ -71,12 +71,3 @@ view DraftDialog(on.open, on.close) {
     </div>
   </Dialog>
 }
-
-pub view DamagedLink(on.dismiss) {
-  <div class="alert warning damaged">
-    <p role="alert">
-      "The draft in this link is damaged, so it wasn't opened. Ask for the link again."
-    </p>
-    <button class="ghost small" on.click={on.dismiss()}>"Dismiss"</button>
-  </div>
-}

@@ -6,7 +6,7 @@ import widgets/dialog { Dialog }
 import ../dataset
 import ../made_up/state
 
-pub view Masthead(year: Int, on.year: Int, children: view()) {
+pub view Masthead(year: Int, on.year: Int, on.use_made_up, children: view()) {
   var is_choosing_file = false
 
   <header class="masthead">
@@ -32,11 +32,11 @@ pub view Masthead(year: Int, on.year: Int, children: view()) {
     </div>
   </header>
   if @is_choosing_file {
-    <CountsDialog year={year} on.close={@is_choosing_file = false}/>
+    <CountsDialog year={year} on.use_made_up={on.use_made_up()} on.close={@is_choosing_file = false}/>
   }
 }
 
-view CountsDialog(year: Int, on.close) {
+view CountsDialog(year: Int, on.use_made_up, on.close) {
   var problem: Text? = none
 
   action open(files: List<File>) {
@@ -79,7 +79,7 @@ view CountsDialog(year: Int, on.close) {
         if dataset.file_name is not none {
           <button
             on.click={
-              dataset.close()
+              on.use_made_up()
               on.close()
             }
           >
