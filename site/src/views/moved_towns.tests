@@ -172,6 +172,22 @@ test "a town is held back if it couldn't reach its region, or would cut another 
   expect draft_summary(tab).2 == totals("27")
 }
 
+test "two towns that can move only together do" {
+  set_time_limit(2m)
+  tab = open_tab("/?specialty=cardiology&urgency=elective&limit=15")
+  tab.click("Start a draft")
+  expect draft_summary(tab).2 == totals("2,633")
+  listed = follow(tab)
+  for town in ["Buriti Fundo", "Vale do Caju"] {
+    expect listed.has("{town}, from Buriti Fundo to Barra do Jatobá")
+  }
+
+  expect listed.size == 23 and tab.has_text(css(".held"), "21 towns were held back")
+  expect draft_summary(tab).2 == totals("2,127")
+  tab.click("Undo")
+  expect draft_summary(tab).2 == totals("2,633")
+}
+
 test "a long list leaves the map its size, and one Undo takes it all back" {
   set_time_limit(2m)
   tab = open_official_draft()
@@ -180,6 +196,7 @@ test "a long list leaves the map its size, and one Undo takes it all back" {
   listed = follow(tab)
   expect listed.size == 38 and listed == listed.sorted_by(it => text_search.fold(it))
   expect tab.has_text(css(".held"), "7 towns were held back")
+  expect draft_summary(tab).2 == totals("56,407")
   after = tab.bounding_box(css(".frame"))
   expect after.width == frame.width and after.height >= frame.height
   for part in ["html", ".panel", ".followed ul"] {
