@@ -2,7 +2,7 @@
 // residents.
 import ./draft { Draft, Name }
 import ./favorites { alphabetical, favorites, is_favorite, treated_in }
-import ./holding_back { moved_toward }
+import ./holding_back { is_stuck, moved_toward }
 import ./partition { are_joined_up }
 import ./study { Study }
 import ./town { Town }
@@ -46,6 +46,9 @@ pub fn follow_patients(draft: Draft, towns: [Town], study: Study) -> Followed {
     result.held_back == range_list(0, names.size).count(town => names[town] != wanted[town])
       and if are_joined_up(draft.partition.borders, wanted) { names == wanted }
   }
+
+  // No one or two of those could move and leave every region connected.
+  claim if favorites(draft, counts) returns wanted { is_stuck(result.draft, wanted) }
 
   wanted = favorites(draft, study.counts)
   after = moved_toward(draft, wanted)

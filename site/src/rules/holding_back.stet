@@ -2,10 +2,23 @@
 import ./draft { Draft, Name }
 import ./partition { Border, are_joined_up, pieces_of }
 
-// Whether every region would be connected, if just this town went where it's wanted.
-pub spec fn can_move_alone(draft: Draft, wanted: [Name], town: Int) -> Bool {
-  are_joined_up(draft.partition.borders, range_list(0, draft.names.size)
-    .map(it => if it == town { wanted[it] } else { draft.names[it] }))
+// Whether every region would be connected, if just the towns `a` and `b` went where they're wanted.
+// They may be the same town.
+pub spec fn can_move(draft: Draft, wanted: [Name], a: Int, b: Int) -> Bool {
+  are_joined_up(
+    draft.partition.borders,
+    range_list(0, draft.names.size)
+      .map(it => if it == a or it == b { wanted[it] } else { draft.names[it] }),
+  )
+}
+
+// Whether no town that's away from where it's wanted could go there, alone or with one other.
+pub spec fn is_stuck(draft: Draft, wanted: [Name]) -> Bool {
+  every a, name in draft.names {
+    every b, other in draft.names {
+      name == wanted[a] or other == wanted[b] or not can_move(draft, wanted, a, b)
+    }
+  }
 }
 
 // `wanted` has one of the draft's names for each town. A town goes there, or stays where it is.
@@ -15,11 +28,9 @@ pub fn moved_toward(draft: Draft, wanted: [Name]) -> Draft {
   claim result.partition.borders == borders and result.names.size == wanted.size
   claim every town, name in result.names { name == wanted[town] or name == draft.names[town] }
 
-  // No town is held back if all could move, and none that's held back could now move by itself.
+  // No town is held back if all could move, and no one or two that are held back could now move.
   claim if are_joined_up(borders, wanted) { result.names == wanted }
-  claim every town, name in result.names {
-    name == wanted[town] or not can_move_alone(result, wanted, town)
-  }
+  claim is_stuck(result, wanted)
 
   var reached = copy draft
   loop { reached = step_toward(reached, wanted) else return reached }
@@ -36,11 +47,7 @@ fn step_toward(draft: Draft, wanted: [Name]) -> Draft? {
   }
 
   claim if are_joined_up(borders, wanted) { (result?.names else draft.names) == wanted }
-  claim if result is none {
-    every town, name in draft.names {
-      name == wanted[town] or not can_move_alone(draft, wanted, town)
-    }
-  }
+  claim if result is none { is_stuck(draft, wanted) }
 
   waiting = List
     .filled_by(wanted.size, town => Size(town))
@@ -53,7 +60,7 @@ fn step_toward(draft: Draft, wanted: [Name]) -> Draft? {
   }
 
   for at, town in waiting {
-    invariant every earlier in waiting[..at] { not can_move_alone(draft, wanted, earlier) }
+    invariant every earlier in waiting[..at] { not can_move(draft, wanted, earlier, earlier) }
 
     alone = names_after(draft, wanted, [town])
     prove alone

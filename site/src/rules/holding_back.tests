@@ -71,7 +71,7 @@ fn is_connected(names: [Name]) -> Bool {
 
 type Place = Size where it < 12
 
-test "whatever is wanted, regions stay connected, and no town is held back that could move" (
+test "whatever is wanted, regions stay connected, and no one or two held-back towns could move" (
   wishes: List<(Place, Place)>,
 ) {
   before = named(each("AABB AABB CCDD", "AAAA BBBA CCCA", "ABBC AABC DAAC"))
@@ -82,9 +82,12 @@ test "whatever is wanted, regions stay connected, and no town is held back that 
   expect is_connected(names) and (names == wanted) == is_connected(wanted)
   for town, name in names {
     if name == wanted[town] { continue }
-    var alone = copy names
-    alone[town] = wanted[town]
-    expect name == before[town] and not is_connected(alone)
+    expect name == before[town]
+    for partner in 0..=town {
+      var moved = copy names
+      (moved[town], moved[partner]) = (copy wanted[town], copy wanted[partner])
+      expect not is_connected(moved)
+    }
   }
 
   waiting = List.filled_by(12, town => Size(town)).filter(town => before[town] != wanted[town])
