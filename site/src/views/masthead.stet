@@ -32,7 +32,11 @@ pub view Masthead(year: Int, on.year: Int, on.use_made_up, children: view()) {
     </div>
   </header>
   if @is_choosing_file {
-    <CountsDialog year={year} on.use_made_up={on.use_made_up()} on.close={@is_choosing_file = false}/>
+    <CountsDialog
+      year={year}
+      on.use_made_up={on.use_made_up()}
+      on.close={@is_choosing_file = false}
+    />
   }
 }
 
