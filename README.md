@@ -8,10 +8,6 @@ It's a web page with no server, written in Stet. Stet's pages are experimental, 
     stet prove          # proves the rules
     stet test           # runs the tests, for which the page's need Chromium
 
-## Questions for the owner
-
-1. **What should "Follow the patients" do where it would leave a region in pieces?** The ticket moves every town, but a town's patients may go to a region that it can't reach, or its leaving may cut others off. That happens at the first click on a draft of the official map: with the made-up counts for 2026, 38 towns move and 7 can't. Every region has to be connected, so today such a town is held back, the others move, and the page says how many were held back. It doesn't name them, since the towns that it lists must be just those that moved. The alternative is to refuse the whole click.
-
 ## Using it
 
 - **Choose** a year, a specialty, a level of urgency, and the share of its own residents that each region should treat. The flows and the regions are redrawn. A size limit caps the towns in one region.
@@ -31,8 +27,8 @@ The choices are kept in the address, so a view can be sent as a link. An opened 
 - **"Follow the patients"** is offered while the draft is shown. It moves each town to the draft region whose hospitals together treat the most of its residents' admissions, in the chosen year, specialty and urgency. The target and the size limit play no part.
   - Every town is judged by the draft as it stood before the click, so a second click may move more. Regions keep their names. One that's left with no town is gone, and one that gains a town as its last one leaves goes on.
   - A town stays if its own region ties for the most, or if it has no admissions. A tie between others goes to the first name in alphabetical order, ignoring capitals and accents. Of names that differ only in an accent, the one without it is first.
-  - If all the moves together leave every region connected, all are made. Otherwise some towns are held back where they were, and never sent to a second choice. None of them could then move by itself, though they may not be the fewest possible.
-  - The page says how many towns moved, and lists them alphabetically with their old and new regions, until the next step or click. The click is one step for Undo, or none if no town moves.
+  - If all the moves together leave every region connected, all are made. Otherwise some towns are held back where they were, and never sent to a second choice. None of them could then move, alone or together with one other. A group of three or more that could move only together may still be held back.
+  - The page says how many towns moved, and lists them alphabetically with their old and new regions, until the next step or click. It counts those that were held back, and doesn't name them. The click is one step for Undo, or none if no town moves.
 - **Names** are tidied, whether they're typed, in a file or in a link that was saved earlier. Characters that show nothing are dropped, such as a zero-width space, a soft hyphen or the joiners in an emoji. Then each run of white space becomes one ordinary space, and the ends are trimmed. The result has 1 to 40 characters, and differs from the other names. An accented letter is one character, however it was typed.
   - In a file or a link, towns whose names become the same are one region. A link whose names or regions are then refused is damaged.
   - Letters of different alphabets still differ, however alike they look, so a Cyrillic "о" in place of a Latin "o" makes another name. So does leaving a space out altogether, as in "LitoralSul".
@@ -50,6 +46,7 @@ These must always hold:
 - An edit moves only the towns that it names, a refusal changes nothing, and no draft alters the official or traveled figures.
 - A draft comes back from its link, its file or Undo with the same towns under the same names.
 - "Follow the patients" only ever moves a town to the region that treated the most of its residents. The towns that it lists are exactly those that changed region, and one Undo takes back the whole click.
+- After "Follow the patients", no one or two held-back towns could move and leave every region connected.
 
 ## Rules that the owner has settled
 
@@ -59,6 +56,7 @@ These must always hold:
 - **A town may join a region that treats none of its patients.**
 - **Names that differ only in their capitals are the same name,** so "agreste" is refused beside "Agreste". Accents do count.
 - **The scorecard's beds follow the chosen urgency.**
+- **"Follow the patients" holds towns back and counts them,** and never refuses the whole click.
 
 ## The rules, and what's proved
 
@@ -81,7 +79,7 @@ The rules below are proved for any towns, borders and counts. They share two gap
 - **A draft's region has one name, which no other has,** even in other capitals, and each town is listed under its region's name. That a name is tidy and has 1 to 40 characters is checked whenever one is made. Which characters the tidying drops or turns into a space is only tested.
 - **An edit that's accepted changes just the towns that it names,** and puts them under the chosen region's name or the typed one. A new region or a new name never takes in another region's towns. An edit makes a new draft, so a refusal can't change the old one.
 - **"Follow the patients" moves a town only to the region that treated the most of its residents,** and more than its own did, by the draft as it stood. A tie between others goes to the name that sorts first.
-- **Every such town moves, if all the moves together leave the regions connected.** Otherwise some are held back. Their count is right, and none of them could then move by itself. Several might still be able to move together (REVIEWS.md, bug 1).
+- **Every such town moves, if all the moves together leave the regions connected.** Otherwise some are held back. Their count is right, and no one or two of them could then move and leave every region connected. A larger group might.
 - **The list after that click has exactly the towns that changed region,** once each, with their old and new regions.
 - **No draft alters the official or the traveled map,** or their figures.
 - **The text of a draft's link reads back** with the same towns under the same names.

@@ -85,6 +85,15 @@ pub fn towns_moved(count: Size) -> Text {
   if count == 0 { "No town moved." } else { "{count.with_noun("town", "towns")} moved." }
 }
 
+// Not every larger group is tried, so nothing is said of those.
 pub fn held_back(count: Size) -> Text {
-  "{count.with_noun("town was", "towns were")} held back, as moving would have left a region in pieces."
+  which = match count {
+    1 => "it"
+    2 => "either or both"
+    else => "any one or two of them"
+  }
+
+  "{count.with_noun("town was", "towns were")} held back, as moving {which} would leave a region in pieces."
 }
+
+expect held_back(1) == "1 town was held back, as moving it would leave a region in pieces."

@@ -1,6 +1,6 @@
 // Moves many towns of a draft at once, holding back those that would leave a region in pieces.
 import ./draft { Draft, Name }
-import ./partition { Border, are_joined_up, pieces_of }
+import ./partition { Border, are_joined_up, fence_parts_none, pieces_of }
 
 // Whether every region would be connected, if just the towns `a` and `b` went where they're wanted.
 // They may be the same town.
@@ -16,7 +16,7 @@ pub spec fn can_move(draft: Draft, wanted: [Name], a: Int, b: Int) -> Bool {
 pub spec fn is_stuck(draft: Draft, wanted: [Name]) -> Bool {
   every a, name in draft.names {
     every b, other in draft.names {
-      name == wanted[a] or other == wanted[b] or not can_move(draft, wanted, a, b)
+      if a <= b and name != wanted[a] and other != wanted[b] { not can_move(draft, wanted, a, b) }
     }
   }
 }
@@ -62,13 +62,71 @@ fn step_toward(draft: Draft, wanted: [Name]) -> Draft? {
   for at, town in waiting {
     invariant every earlier in waiting[..at] { not can_move(draft, wanted, earlier, earlier) }
 
-    alone = names_after(draft, wanted, [town])
-    prove alone
-      == range_list(0, wanted.size).map(it => if it == town { wanted[it] } else { draft.names[it] })
-    if regrouped(draft, alone) is some(next) { return next }
+    if moved(draft, wanted, town, town) is some(next) { return next }
+  }
+
+  for at, a in waiting {
+    invariant every earlier in waiting[..at] {
+      every other in waiting {
+        other <= earlier or not can_move(draft, wanted, earlier, other)
+      }
+    }
+
+    for place, b in waiting {
+      invariant every other in waiting[..place] {
+        other <= a or not can_move(draft, wanted, a, other)
+      }
+
+      if a < b and moved(draft, wanted, a, b) is some(next) { return next }
+    }
   }
 
   none
+}
+
+// Returns the draft with just these two towns where they're wanted, or none if they can't move.
+fn moved(draft: Draft, wanted: [Name], a: Size, b: Size) -> Draft? {
+  require wanted.size == draft.names.size and a < wanted.size and b < wanted.size
+  claim (result is not none) == can_move(draft, wanted, a, b)
+  claim if result is some(next) {
+    next.partition.borders == draft.partition.borders
+      and next.names.size == wanted.size
+      and every town, name in next.names { name == wanted[town] or name == draft.names[town] }
+  }
+
+  names = names_after(draft, wanted, [a, b])
+  prove names == range_list(0, wanted.size)
+    .map(it => if it == a or it == b { wanted[it] } else { draft.names[it] })
+
+  // There can be thousands of pairs to try, and this quickly rules out most.
+  if [a, b].any(town => is_stranded(draft.partition.borders, names, town)) { return none }
+  regrouped(draft, names)
+}
+
+// Whether a town's region has other towns, but none that borders it.
+fn is_stranded(borders: [Border], names: [Name], town: Size) -> Bool {
+  require town < names.size
+    and every border in borders { border.a < names.size and border.b < names.size }
+  claim if result { not are_joined_up(borders, names) }
+
+  if borders.any(it => (it.a == town or it.b == town) and names[it.a] == names[it.b]) {
+    return false
+  }
+
+  for other, name in names {
+    if other != town and name == names[town] {
+      proof fence_parts_none(
+        borders,
+        names,
+        range_list(0, names.size).map(it => it == town),
+        town,
+        other,
+      )
+      return true
+    }
+  }
+
+  false
 }
 
 // Returns none if a region would be in pieces.

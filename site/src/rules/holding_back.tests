@@ -44,6 +44,10 @@ test "towns that can move only together do, though another is held back" {
   expect after("ABCC ABCC ABCC", "BACC BACC BACB") == "BACC BACC BACC"
 }
 
+test "two that the first guess holds back still move, if they can only together" {
+  expect after("AABB AABB CCDD", "BBCB CABB CCDD") == "BBBB CABB CCDD"
+}
+
 test "a town may reach its new region through one that's held back" {
   expect after("AAAA BCBB BBBB", "ACAA BABB BBBB") == "AAAA BABB BBBB"
 }

@@ -111,7 +111,7 @@ pub proof fn pieces_show_if_joined_up<L: Equal>(pieces: Partition, labels: [L]) 
   }
 }
 
-proof fn fence_parts_none<L: Equal>(
+pub proof fn fence_parts_none<L: Equal>(
   borders: [Border],
   labels: [L],
   side: [Bool],

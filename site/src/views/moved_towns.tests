@@ -165,7 +165,9 @@ test "a town is held back if it couldn't reach its region, or would cut another 
     ("Rancho do Ingá", "Carirema", 9),
     ("Jacitinã", "Santa Iolanda", 9),
   ])
-  held: List<Text> = ["2 towns were held back, as moving would have left a region in pieces."]
+  held: List<Text> = [
+    "2 towns were held back, as moving either or both would leave a region in pieces.",
+  ]
   expect follow(tab) == ["Jacitinã, from Chapada to Agreste"] and tab.texts(css(".held")) == held
   expect follow(tab) == [] and tab.texts(css(".held")) == held
   tab.click("Undo")
@@ -182,7 +184,10 @@ test "two towns that can move only together do" {
     expect listed.has("{town}, from Buriti Fundo to Barra do Jatobá")
   }
 
-  expect listed.size == 23 and tab.has_text(css(".held"), "21 towns were held back")
+  expect listed.size == 23
+    and tab.texts(css(".held")) == [
+      "21 towns were held back, as moving any one or two of them would leave a region in pieces.",
+    ]
   expect draft_summary(tab).2 == totals("2,127")
   tab.click("Undo")
   expect draft_summary(tab).2 == totals("2,633")
