@@ -116,3 +116,20 @@ test "Escape closes a tooltip by itself too" {
   tab.press("escape")
   expect tab.address() == "/"
 }
+
+test "Escape goes back to the whole state after a town is found" {
+  tab = open_tab("/")
+  tab.type("Find a town", "Umburana")
+  tab.press("enter")
+  expect tab.texts(css(".panel h2")) == ["Santa Iolanda"] and tab.is_focused("Find a town")
+  tab.press("escape")
+  expect tab.texts(css(".panel h2")) == ["21% of admissions cross an official boundary."]
+
+  tab.type("Find a town", "Umburana")
+  tab.press("enter")
+  tab.type("Find a town", "Jac")
+  expect tab.count(role(:option, "Jacitinã")) == 1
+  tab.press("escape")
+  expect tab.count(role(:option, "Jacitinã")) == 0
+  expect tab.texts(css(".panel h2")) == ["Santa Iolanda"]
+}
