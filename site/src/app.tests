@@ -133,3 +133,47 @@ test "Escape goes back to the whole state after a town is found" {
   expect tab.count(role(:option, "Jacitinã")) == 0
   expect tab.texts(css(".panel h2")) == ["Santa Iolanda"]
 }
+
+test "in “Find a town”, Escape closes the list first, and then goes back just if the field is empty" {
+  set_time_limit(3m)
+  tab = open_tab("/?town=Umburana")
+  text = each("", " ", "Jac", "zzz")
+  tab.type("Find a town", "a")
+  tab.type("Find a town", text)
+  if each(false, true) { tab.press("down") }
+  expect tab.count(css(":popover-open")) > 0
+  tab.press("escape")
+  expect tab.count(css(":popover-open")) == 0 and tab.is_visible("Whole state")
+  tab.press("escape")
+  expect tab.is_visible("Whole state") == (text != "") and tab.value("Find a town") == text
+}
+
+test "however a town was found, Escape then closes a menu or a tooltip first, and goes back" {
+  set_time_limit(3m)
+  tab = open_tab("/?sheet=bypasses")
+  tab.type("Find a town", "Umburana")
+  if each(false, true) { tab.press("enter") } else { tab.click(role(:option, "Umburana")) }
+  popup = each("none", "menu", "tooltip")
+  if popup == "menu" {
+    tab.click("Columns")
+    tab.focus("Find a town")
+  } else if popup == "tooltip" {
+    tab.hover(css(`.map [data-town="Ibinhama"]`))
+    wait(1s)
+  }
+
+  if popup != "none" {
+    expect tab.count(css(":popover-open")) > 0
+    tab.press("escape")
+  }
+
+  expect tab.is_focused("Find a town") and tab.is_visible("Whole state")
+  tab.press("escape")
+  expect tab.address() == "/?sheet=bypasses"
+}
+
+test "in any other field, Escape keeps the selection" {
+  tab = open_tab("/?town=Umburana&sheet=towns")
+  tab.press_in(each("Year", css(".tables input[type=search]")), "escape")
+  expect tab.is_visible("Whole state")
+}
