@@ -11,7 +11,7 @@ It's a web page with no server, written in Stet. Stet's pages are experimental, 
 ## Using it
 
 - **Choose** a year, a specialty, a level of urgency, and the share of its own residents that each region should treat. The flows and the regions are redrawn. A size limit caps the towns in one region.
-- **Select a region** on the map, in a list or by finding a town, to see what it imports, what it sends away and which of its residents' trips pass a nearer hospital. Escape goes back to the whole state, unless it has a menu, a dialog or a tooltip to close.
+- **Select a region** on the map, in a list or by finding a town, to see what it imports, what it sends away and which of its residents' trips pass a nearer hospital. Escape goes back to the whole state, unless it has a menu, a dialog or a tooltip to close. In "Find a town" it closes the list first, and goes back only while the field is empty. In any other text field, or in the choice of year, it keeps the selection.
 - **Compare** by switching maps, by overlaying one's lines on the other, or in the ribbons and tables below. The table of towns says what each hospital offers. The towns and their regions on each map can be downloaded, with whether each region meets the target.
 - **Replay the merging** to see which town joined which, and why.
 - **Draft one map** for all care, as below.

@@ -117,7 +117,11 @@ view Page(
     Window.scroll_to("tables")
   }
 
-  <div on.keydown.escape={if not event.in_text_field and not has_open_menu() { @town = "" }}>
+  fn escape() {
+    if not has_open_menu() { @town = "" }
+  }
+
+  <div on.keydown.escape={if not event.in_text_field { escape() }}>
     <Masthead year={@shown_year} on.year={@year = value} on.use_made_up={use_made_up_counts()}>
       <DraftButtons
         can_start={@shown_scheme != :draft}
@@ -154,6 +158,7 @@ view Page(
           on.scheme={@scheme = value}
           on.select={select(@shown_scheme, value)}
           on.follow={follow_patients()}
+          on.escape={escape()}
         />
         <aside id="details" class="panel" aria-label="Details" tabindex="-1">
           if @shown_scheme == :draft and drafts.followed is some(followed) {
@@ -203,5 +208,5 @@ view Page(
   <Tooltips/>
 }
 
-// The browser closes a menu on Escape, but only after the page has heard the key.
+// Escape closes a menu or the list of towns, but only after the page has heard the key.
 fn has_open_menu() -> Bool { document.query_selector(":popover-open") is not none }

@@ -17,6 +17,7 @@ pub view Stage(
   on.scheme: Scheme,
   on.select: Size,
   on.follow,
+  on.escape,
 ) {
   live replay = playback(merging, comparison)
 
@@ -43,7 +44,7 @@ pub view Stage(
         overlay={edit @overlay}
         on.choose={on.scheme(value)}
       />
-      <div class="search"><TownSearch on.pick={select(value)}/></div>
+      <div class="search"><TownSearch on.pick={select(value)} on.escape={on.escape()}/></div>
     </div>
     <StateMap
       division={@replay.division else comparison.by(scheme)}

@@ -8,7 +8,8 @@ const by_name: List<Size> = List
   .filled_by(towns.size, number => Size(number))
   .sorted_by(number => text_search.fold(towns[number].name))
 
-pub view TownSearch(on.pick: Size) {
+// `on.escape` is called for an Escape that's pressed while the field is empty.
+pub view TownSearch(on.pick: Size, on.escape) {
   var typed = ""
 
   live matches =
@@ -21,6 +22,7 @@ pub view TownSearch(on.pick: Size) {
     options={@matches}
     mode={:auto_highlight}
     on.input={@typed = value}
+    on.keydown.escape={if @typed.is_empty() { on.escape() }}
     on.pick={
       @typed = ""
       on.pick(value)
