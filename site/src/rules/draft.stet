@@ -83,6 +83,7 @@ pub fn Draft.new(borders: [Border], names: [Name]) -> Draft fails Refusal {
   }
 
   claim succeeds == (look_alike(names) is none and are_joined_up(borders, names))
+  claim if fails :in_pieces(_) { not are_joined_up(borders, names) }
 
   if look_alike(names) is some((a, b)) { fail Refusal.look_alike(a, b) }
   partition = pieces_of(borders, names)

@@ -72,11 +72,7 @@ fn step_toward(draft: Draft, wanted: [Name]) -> Draft? {
       }
     }
 
-    for place, b in waiting {
-      invariant every other in waiting[..place] {
-        other <= a or not can_move(draft, wanted, a, other)
-      }
-
+    for b in waiting {
       if a < b and moved(draft, wanted, a, b) is some(next) { return next }
     }
   }
