@@ -105,7 +105,7 @@ The claims are in site/src/rules, where whole_way.stet follows a year's counts t
 - **To pass a hospital** is to go to one that's farther from the home town, in any direction, by a straight line to the nearest kilometer. A region's bypasses are those of its residents, even if they stay inside it.
 - **Beds** are admissions times a made-up average stay for each specialty, over 365 days.
 - **Towns are neighbors** if they share at least 5 km of border.
-- **A region's label** has its middle on its own land, or off the coast with its own land nearest, on every map and at any size. It keeps off other labels, the pin and the pin's town's name, and off a hospital's mark if there's room. If there's no such place within about 60 pixels of its usual one, it's left out, and the more populous region's label stays.
+- **A region's label** has its middle on its own land, or off the coast with its own land nearest, on every map and at any size. It keeps off other labels, the pin and the pin's town's name, and off a hospital's mark if there's room. It moves up to about 60 pixels each way to do so, and is left out if it finds no such place, or if more populous regions' labels have taken its usual ones.
 - **One bad row refuses a whole file of counts,** such as an admission for a specialty that the hospital doesn't offer. Repeated rows are added together. A file may have 20 MB, though with 330,000 rows in one year it takes two or three seconds to change the care, one to edit a draft and about two to follow the patients.
 
 ## The code
