@@ -77,11 +77,9 @@ const my_counts = """
   2019,Jacitinã,Umburana,general,urgent,50
   """
 
-fn has_notice(tab: BrowserTab) -> Bool {
-  tab.texts(role(:alert)).has(
-    "This view was of an opened file, but these are the made-up counts. Opening the file brings the view back."
-  )
-}
+const missing_counts = "This view was of an opened file, but these are the made-up counts. Opening the file brings the view back."
+
+fn has_notice(tab: BrowserTab) -> Bool { tab.texts(role(:alert)).has(missing_counts) }
 
 fn crossing(tab: BrowserTab) -> Text { tab.texts(css(".panel h2"))[0].cut(' ').0 }
 
@@ -183,4 +181,22 @@ test "an address that Back returns to while counts are open says so too" {
   expect tab.has_text(css("hgroup"), "mine.csv")
   tab.reload()
   expect has_notice(tab)
+}
+
+test "a link can give both notices, and each is dismissed by itself" {
+  set_time_limit(2m)
+  notices: List<Text> = [
+    missing_counts,
+    "The draft in this link is damaged, so it wasn't opened. Ask for the link again.",
+  ]
+
+  tab = open_tab("/?opened=true&scheme=draft&specialty=oncology#draft=xyz")
+  expect tab.texts(role(:alert)) == notices
+  dismissed = each(0, 1)
+  tab.click(css(":nth-child({dismissed + 1} of .notice) button"))
+  expect tab.texts(role(:alert)) == [notices[1 - dismissed]]
+  tab.reload()
+  expect tab.texts(role(:alert)) == [notices[1 - dismissed]]
+  tab.click("Dismiss")
+  expect tab.count(role(:alert)) == 0 and tab.address() == "/?specialty=oncology"
 }

@@ -229,6 +229,23 @@ test "on a laptop, the largest regions keep their labels among many small ones" 
   }
 }
 
+test "of those small ones, just the few that have no room go without a label" {
+  tab = open_tab("/?specialty=general")
+  regions = tab.texts(css(".list-traveled .name"))
+  expect regions.size == 18
+  tab.resize(1366, 650)
+  expect unlabeled(tab, ".map", regions) == ["Vale do Cedro"]
+  expect unlabeled(tab, ".small-traveled svg", regions)
+    == ["Caripoema", "Vale do Carcará", "Vale do Cedro"]
+  tab.resize(1440, 900)
+  expect unlabeled(tab, ".map", regions) == ["Caripoema", "Vale do Carcará"]
+}
+
+fn unlabeled(tab: BrowserTab, map: Str, regions: [Text]) -> List<Text> {
+  names = labeled(tab, map)
+  regions.filter(region => not names.has(region)).sorted()
+}
+
 test "with nothing chosen, every region has its label, on every map" {
   set_time_limit(2m)
   (scheme, count) = each(("traveled", 7), ("official", 10))

@@ -193,6 +193,24 @@ test "two towns that can move only together do" {
   expect draft_summary(tab).2 == totals("2,633")
 }
 
+test "with many towns held back, each region ends at a known size, and a second click moves none" {
+  set_time_limit(2m)
+  tab = open_official_draft("&specialty=oncology")
+  expect draft_summary(tab).2 == totals("10,357")
+  expect follow(tab).size == 55 and tab.has_text(css(".held"), "26 towns were held back")
+  expect draft_summary(tab).0 == 10 and draft_summary(tab).2 == totals("6,350")
+  regions = drawn_regions(tab)
+  for (name, size) in [
+    ("Metropolitana", 29), ("Agreste", 26), ("Vale do Jatobá", 22), ("Sertão", 15),
+    ("Litoral Sul", 12), ("Serras", 9), ("Litoral Norte", 7), ("Gerais", 3), ("Chapada", 1),
+    ("Zona da Mata", 1),
+  ] {
+    expect regions.count(region => region == name) == size
+  }
+
+  expect follow(tab) == [] and tab.has_text(css(".held"), "26 towns were held back")
+}
+
 test "a long list leaves the map its size, and one Undo takes it all back" {
   set_time_limit(2m)
   tab = open_official_draft()
