@@ -1,10 +1,10 @@
 // Where the counts come from: the made-up years, or a file that the person has opened.
+import ./local_files
 import ./made_up/admissions { first_year, last_year }
 import ./made_up/state { towns }
 import ./rules/counts { Count }
-import ./rules/counts_file { Problem, read_counts, write_counts }
-
-const largest_file = 20_000_000
+import ./rules/counts_file { read_counts, write_counts }
+import ./rules/csv_file { Problem }
 
 data Opened { name: Text, years: Map<Int, List<Count>> }
 
@@ -28,22 +28,14 @@ pub fn counts_in(year: Int) -> List<Count> {
   if @opened is some(file) { file.years.get(year) else [] } else { admissions.counts_in(year) }
 }
 
-pub fn text_of(file: File) -> Text fails Problem {
-  if Files.size(file) > largest_file { fail Problem { message: "The file is larger than 20 MB." } }
-  (await Files.read_text(file)) else fail Problem {
-    message: "The file isn't UTF-8 text. In a spreadsheet, save it as “CSV UTF-8”.",
-  }
-}
-
 // If the file is refused, the counts stay as they were.
 pub fn open(file: File) fails Problem {
-  text = await text_of(file)
+  text = await local_files.text_of(file)
   @opened = Opened { name: Files.name(file), years: read_counts(towns, text) }
 }
 
 pub fn close() { @opened = none }
 
 pub fn download(year: Int) {
-  text = write_counts(towns, year, counts_in(year))
-  Files.download(Files.from_bytes("admissions-{year}.csv", "text/csv", text))
+  local_files.download_csv("admissions-{year}.csv", write_counts(towns, year, counts_in(year)))
 }

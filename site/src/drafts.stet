@@ -2,9 +2,9 @@
 // a draft for its length.
 import router
 import extra/undo { History }
-import ./dataset
+import ./local_files
 import ./made_up/state { borders, towns }
-import ./rules/counts_file { Problem }
+import ./rules/csv_file { Problem }
 import ./rules/draft { Draft, Refusal }
 import ./rules/draft_file { read_draft, write_draft }
 import ./rules/draft_link { read_link, write_link }
@@ -65,12 +65,12 @@ pub fn follow(study: Study) {
 
 // If the file is refused, the draft stays as it was.
 pub fn open(file: File) fails Problem {
-  text = await dataset.text_of(file)
+  text = await local_files.text_of(file)
   replace(read_draft(towns, borders, text), "Opened a draft from a file.")
 }
 
 pub fn download(draft: Draft) {
-  Files.download(Files.from_bytes("draft.csv", "text/csv", write_draft(towns, draft)))
+  local_files.download_csv("draft.csv", write_draft(towns, draft))
 }
 
 pub fn undo() {

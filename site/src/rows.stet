@@ -3,6 +3,7 @@ import csv
 import fields { Fields }
 import ./atlas { Comparison, Scheme }
 import ./made_up/state { towns }
+import ./rules/csv_file
 import ./rules/flows { Balance }
 import ./rules/regions { Region }
 import ./rules/trade { Detour }
@@ -85,7 +86,8 @@ pub fn town_rows(comparison: Comparison) -> List<TownRow> {
   })
 }
 
-// The file is read away from the maps, so it has to carry their marks.
+// The file is read away from the maps, so it has to carry their marks. No column is written as
+// words, so a draft region's name that looks like a number is left as one.
 pub fn towns_as_csv(comparison: Comparison) -> Text {
   var writer = csv.Writer.for_people(',')
   headings: List<Text> = [
@@ -108,7 +110,7 @@ pub fn towns_as_csv(comparison: Comparison) -> Text {
     writer.write_row(cells[..width])
   }
 
-  "\u{feff}{writer.take_text()}"
+  csv_file.finish(edit writer)
 }
 
 pub data DetourRow {

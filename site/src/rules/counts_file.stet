@@ -1,18 +1,15 @@
 // Yearly counts as a CSV file, which a spreadsheet can edit.
 import csv
-import text_search
 import unicode
 import ./care { Specialty, Urgency }
 import ./counts { Count }
+import ./csv_file { Problem, plain, raw_cell, read_rows }
 import ./town { Town }
 
 pub const columns: List<Text> = ["year", "home", "hospital", "specialty", "urgency", "admissions"]
 
 // More than any town sends anywhere, and small enough that no total can overflow.
 const most_admissions = 10_000_000
-
-// Why a file can't be opened, in a sentence for the person who chose it.
-pub data Problem { message: Text }
 
 pub fn write_counts(towns: [Town], year: Int, counts: [Count]) -> Text {
   var writer = csv.Writer.for_people(',')
@@ -29,40 +26,22 @@ pub fn write_counts(towns: [Town], year: Int, counts: [Count]) -> Text {
     ])
   }
 
-  // Excel needs this mark to get the accents right.
-  "\u{feff}{writer.take_text()}"
+  csv_file.finish(edit writer)
 }
 
 // Returns the counts of each year in the file. One bad row refuses the whole file, since regions
 // drawn from the rest would be wrong and look right.
 pub fn read_counts(towns: [Town], text: Str) -> Map<Int, List<Count>> fails Problem {
-  years = read_rows(towns, text) catch csv.ParseError(error) { fail invalid_csv(error) }
-  if years.is_empty() { fail Problem { message: "The file has no counts." } }
-  years
-}
-
-pub fn invalid_csv(error: csv.ParseError) -> Problem {
-  Problem { message: "Line {error.line} isn't valid CSV: {error.kind.message()}." }
-}
-
-fn read_rows(towns: [Town], text: Str) -> Map<Int, List<Count>> {
-  var reader = csv.named_reader(text, csv.guess_separator(text))
-  reader.rename_columns(name => plain(name))
-  if reader.names.sorted() != columns.sorted() {
-    fail Problem { message: "The first line has to name just these columns: {columns.join(", ")}." }
-  }
-
   numbers = Map.of(List.filled_by(towns.size, it => Size(it)), it => (plain(towns[it].name), it))
   var years = Map<Int, List<Count>>()
-  while reader.next() {
-    // Spreadsheets often leave rows of empty cells at the end.
-    if reader.row.all(it => unicode.trim(it).is_empty()) { continue }
+  read_rows(text, csv.guess_separator(text), columns, reader => {
     year = whole_number(reader, "year", 1900, 2200)
     count = read_count(reader, towns, numbers)
     edit counts = years.get_or_insert(year, [])
     if count.admissions > 0 { counts.push(count) }
-  }
+  })
 
+  if years.is_empty() { fail Problem { message: "The file has no counts." } }
   years
 }
 
@@ -98,15 +77,10 @@ fn whole_number(reader: csv.Reader, column: Str, least: Size, most: Size) -> Siz
   fail not_a(reader, column, "a whole number from {least} to {most}")
 }
 
-fn cell(reader: csv.Reader, column: Str) -> Text {
-  unicode.trim(reader.get(column) else panic("the header was checked"))
-}
+fn cell(reader: csv.Reader, column: Str) -> Text { unicode.trim(raw_cell(reader, column)) }
 
 fn not_a(reader: csv.Reader, column: Str, wanted: Str) -> Problem {
   Problem {
     message: "Line {reader.line}: the {column} “{cell(reader, column).first_bytes(60)}” should be {wanted}.",
   }
 }
-
-// Names match whatever their case and accents.
-pub fn plain(name: Str) -> Text { text_search.fold(unicode.trim(name)) }

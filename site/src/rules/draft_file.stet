@@ -1,7 +1,7 @@
 // A draft as a CSV file, with a row for each town.
 import csv
 import unicode
-import ./counts_file { Problem, invalid_csv, plain }
+import ./csv_file { Problem, plain, raw_cell, read_rows }
 import ./draft { Draft, Name, Refusal, name_from }
 import ./partition { Border }
 import ./town { Town }
@@ -12,13 +12,14 @@ const columns: List<Text> = ["town", "region"]
 const most_named = 10
 
 pub fn write_draft(towns: [Town], draft: Draft) -> Text {
+  // A name has to come back from a spreadsheet as it was, even one that looks like a number.
   var writer = csv.Writer.for_people(',', [:words, :words])
   writer.write_row(columns)
   for town in List.filled_by(towns.size, it => it).sorted_by(it => plain(towns[it].name)) {
     writer.write_row([towns[town].name, draft.names[town]])
   }
 
-  "\u{feff}{writer.take_text()}"
+  csv_file.finish(edit writer)
 }
 
 pub fn read_draft(towns: [Town], borders: [Border], text: Str) -> Draft fails Problem {
@@ -27,25 +28,18 @@ pub fn read_draft(towns: [Town], borders: [Border], text: Str) -> Draft fails Pr
     result.names.size == towns.size and result.partition.borders == borders
   }
 
-  found = read_rows(towns, text) catch csv.ParseError(error) { fail invalid_csv(error) }
+  found = listed_regions(towns, text)
   names = List.filled_by(towns.size, town => found.get(town) else fail missing_from(found, towns))
   Draft(borders, names) catch refusal { fail Problem { message: refusal.message(towns) } }
 }
 
 // Returns the region's name for each town that's listed.
-fn read_rows(towns: [Town], text: Str) -> Map<Int, Name> {
+fn listed_regions(towns: [Town], text: Str) -> Map<Int, Name> {
   // Only the heading shows the separator, since a name can have any.
   heading = text.lines().first_where(line => not unicode.trim(line).is_empty()) else ""
-  var reader = csv.named_reader(text, csv.guess_separator(heading))
-  reader.rename_columns(name => plain(name))
-  if reader.names.sorted() != columns.sorted() {
-    fail Problem { message: "The first line has to name just these columns: {columns.join(", ")}." }
-  }
-
   plain_names = towns.map(town => plain(town.name))
   var found = Map<Int, Name>()
-  while reader.next() {
-    if reader.row.all(it => unicode.trim(it).is_empty()) { continue }
+  read_rows(text, csv.guess_separator(heading), columns, reader => {
     written = cell(reader, "town")
     town = plain_names.find(plain(written)) else fail on_line(
       reader,
@@ -58,14 +52,14 @@ fn read_rows(towns: [Town], text: Str) -> Map<Int, Name> {
         "the region of {towns[town].name} has a bad name. {refusal.message(towns)}",
       )
     }
-  }
+  })
 
   found
 }
 
-fn cell(reader: csv.Reader, column: Str) -> Text {
-  csv.unescape_formula(reader.get(column) else panic("the heading was checked"))
-}
+// The planner types a region's name, so it may have been written with a ' to stop it running as a
+// formula.
+fn cell(reader: csv.Reader, column: Str) -> Text { csv.unescape_formula(raw_cell(reader, column)) }
 
 fn on_line(reader: csv.Reader, message: Str) -> Problem {
   Problem { message: "Line {reader.line}: {message}" }

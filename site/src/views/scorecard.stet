@@ -4,7 +4,9 @@ import fields { Fields }
 import icons { Icon }
 import extra/data_table { Query, column }
 import ../atlas { Comparison }
+import ../local_files
 import ../rules/counts { Count }
+import ../rules/csv_file
 import ../rules/scorecard { Score, region_scores, specialties, state_score }
 import ../words
 
@@ -42,7 +44,7 @@ pub view Scorecard(comparison: Comparison, counts: List<Count>, on.select: Size)
 
   fn download() {
     name = "scorecard-{comparison.year}-{@urgency?.name else "any"}-{comparison.target}.csv"
-    Files.download(Files.from_bytes(name, "text/csv", as_csv(@scores)))
+    local_files.download_csv(name, as_csv(@scores))
   }
 
   <section class="sheet scorecard">
@@ -77,6 +79,7 @@ pub view Scorecard(comparison: Comparison, counts: List<Count>, on.select: Size)
 }
 
 fn as_csv(scores: [Score]) -> Text {
+  // The first column has the regions' names, which are words even if they look like numbers.
   var writer = csv.Writer.for_people(',', [:words])
   writer.write_row(["Region"] + headings + ["Beds"])
   for score in scores {
@@ -84,5 +87,5 @@ fn as_csv(scores: [Score]) -> Text {
     writer.write_row([score.name] + shares + ["{score.beds}"])
   }
 
-  "\u{feff}{writer.take_text()}"
+  csv_file.finish(edit writer)
 }

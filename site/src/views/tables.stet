@@ -3,6 +3,7 @@ import icons { Icon }
 import extra/data_table { DataTable, Query, column }
 import widgets/tabs
 import ../atlas { Comparison, Scheme }
+import ../local_files
 import ../made_up/state { towns }
 import ../rows { detour_row, region_rows, town_rows, towns_as_csv }
 import ../rules/trade { detours_from }
@@ -123,7 +124,7 @@ view TownTable(comparison: Comparison, most_towns: Size) {
     care = comparison.study.care
     limit = if most_towns < towns.size { "-max{most_towns}" } else { "" }
     name = "regions-{comparison.year}-{care.specialty?.name else "all"}-{care.urgency?.name else "any"}-{comparison.target}{limit}.csv"
-    Files.download(Files.from_bytes(name, "text/csv", towns_as_csv(comparison)))
+    local_files.download_csv(name, towns_as_csv(comparison))
   }
 
   <p class="note">

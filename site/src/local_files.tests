@@ -1,6 +1,5 @@
 // What's alike in both dialogs that open a file and in all four downloads, and what differs.
 import test_tabs { BrowserTab, TestFile, css, open_tab, role }
-import ./app
 import ./helpers {
   drawn_regions, header, open_draft_file, open_file, open_official_draft, save_name,
 }
