@@ -28,10 +28,10 @@ pub fn counts_in(year: Int) -> List<Count> {
   if @opened is some(file) { file.years.get(year) else [] } else { admissions.counts_in(year) }
 }
 
-// If the file is refused, the counts stay as they were.
-pub fn open(file: File) fails Problem {
-  text = await local_files.text_of(file)
-  @opened = Opened { name: Files.name(file), years: read_counts(towns, text) }
+pub fn read(text: Str) -> Map<Int, List<Count>> fails Problem { read_counts(towns, text) }
+
+pub fn open(name: Str, take counts: Map<Int, List<Count>>) {
+  @opened = Opened { name, years: counts }
 }
 
 pub fn close() { @opened = none }

@@ -63,11 +63,7 @@ pub fn follow(study: Study) {
   @followed = outcome
 }
 
-// If the file is refused, the draft stays as it was.
-pub fn open(file: File) fails Problem {
-  text = await local_files.text_of(file)
-  replace(read_draft(towns, borders, text), "Opened a draft from a file.")
-}
+pub fn read(text: Str) -> Draft fails Problem { read_draft(towns, borders, text) }
 
 pub fn download(draft: Draft) {
   local_files.download_csv("draft.csv", write_draft(towns, draft))

@@ -1,8 +1,7 @@
 // What can be done with the draft as a whole.
 import icons { Icon }
-import uploads { DropZone, FileButton }
-import widgets/dialog { Dialog }
 import ../drafts
+import ./file_dialog { FileDialog }
 
 // The draft can't be started from itself.
 pub view DraftButtons(can_start: Bool, on.start, on.open, on.undo) {
@@ -31,43 +30,19 @@ pub view DraftButtons(can_start: Bool, on.start, on.open, on.undo) {
     }
   </div>
   if @is_choosing_file {
-    <DraftDialog on.open={on.open()} on.close={@is_choosing_file = false}/>
+    <FileDialog
+      title="Open a draft"
+      example="town,region\nUmburana,Chapada"
+      drop_hint="or drop it here."
+      too_many="Choose just one file."
+      read={drafts.read}
+      on.open={
+        drafts.replace(value.1, "Opened a draft from a file.")
+        on.open()
+      }
+      on.close={@is_choosing_file = false}
+    >
+      "The file has a row for each town, in any order. It replaces any draft that's here."
+    </FileDialog>
   }
-}
-
-view DraftDialog(on.open, on.close) {
-  var problem: Text? = none
-
-  action open(files: List<File>) {
-    restart if running
-
-    [file] = files else {
-      @problem = "Choose just one file."
-      return
-    }
-
-    await drafts.open(file) catch refusal {
-      @problem = "{Files.name(file)} wasn't opened. {refusal.message}"
-      return
-    }
-
-    await on.open()
-    await on.close()
-  }
-
-  <Dialog class="opening" aria-label="Open a draft" on.close={on.close()}>
-    <div class="stack">
-      <h2>"Open a draft"</h2>
-      <p>"The file has a row for each town, in any order. It replaces any draft that's here."</p>
-      <pre>"town,region\nUmburana,Chapada"</pre>
-      <DropZone class="empty" on.files={open(value)}>
-        <FileButton class="primary" accept=".csv,text/csv" multiple={false} on.files={open(value)}>
-          "Choose a CSV file"
-        </FileButton>
-        <small>"or drop it here."</small>
-      </DropZone>
-      if @problem is some(message) { <p class="alert danger" role="alert">{message}</p> }
-      <div class="row"><button class="ghost end" on.click={on.close()}>"Close"</button></div>
-    </div>
-  </Dialog>
 }

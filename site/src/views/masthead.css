@@ -13,10 +13,5 @@
 
 .masthead select { width: auto }
 
-/* These quote a file's name or one of its cells, which may have no space to wrap at. */
-.masthead p, .alert { overflow-wrap: anywhere }
-
-pre { font-size: 0.8rem }
-
-.counts { width: 32rem; max-width: calc(100vw - 2rem) }
-.empty { padding-block: 1.5rem }
+/* It quotes a file's name, which may have no space to wrap at. */
+.masthead p { overflow-wrap: anywhere }
