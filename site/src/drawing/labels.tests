@@ -1,5 +1,5 @@
 import ../atlas { Comparison }
-import ../helpers { town_drawn_at }
+import ../helpers { number_of, town_drawn_at }
 import ../made_up/admissions
 import ../made_up/state { borders }
 import ../rules/draft { Draft, name_from }
@@ -21,9 +21,9 @@ test "whichever town is pinned, labels keep off it and each other, and the offic
       labels = labels_among(division, hospitals, pin, size)
       is_named = towns_named_by(labels, division.scheme).has(town)
       for i, label in labels {
-        expect not label.covers(label.at, [pin.head(size)], size)
-        expect is_named or not label.covers(label.at, [pin.name(size)], size)
-        expect not label.crowds(label.at, labels[..i], size)
+        expect not label.spot.covers([pin.head(size)], size)
+        expect is_named or not label.spot.covers([pin.name(size)], size)
+        expect not label.spot.crowds(labels[..i].map(it => it.spot), size)
       }
 
       expect division.scheme == :traveled or labels.size == 10
@@ -31,10 +31,23 @@ test "whichever town is pinned, labels keep off it and each other, and the offic
   }
 }
 
-test "a label that covers nothing stays where it was" {
+test "when the label that was to name the pinned town finds no place, the others keep off its name" {
+  study = Study(towns, admissions.counts_in(2026), Care { specialty: :general })
+  merging = atlas.merge(study, Goal { target: 70, most_towns: 125 })
+  division = atlas.as_traveled(merging.outcome, study, 70)
+  (pin, size) = (Pin { town: number_of("Caripoema"), is_name_under: false }, 1.43)
+  labels = labels_among(division, hospital_areas(hospital_radii(study, 1.0)), pin, size)
+  expect bookings_for(division, size).any(booking => booking.region.hub == pin.town)
+  expect not towns_named_by(labels, :traveled).has(pin.town)
+  expect labels.all(label => not label.spot.covers([pin.name(size)], size))
+}
+
+test "a label that covers nothing gets its first choice" {
   study = Study(towns, admissions.counts_in(2026), Care {})
   both = Comparison(2026, 70, study, atlas.merge(study, Goal { target: 70, most_towns: 125 }))
-  expect labels_among(both.official, [], none, 1.0) == usual_labels(both.official, 1.0)
+  expect labels_among(both.official, [], none, 1.0)
+    == bookings_for(both.official, 1.0)
+      .map(it => Label { region: it.region, spot: it.first_choice })
 }
 
 test "a draft's label is on its own land, even if it's a ring round a town with no hospital" {
@@ -47,7 +60,7 @@ test "a draft's label is on its own land, even if it's a ring round a town with 
   study = Study(towns, admissions.counts_in(2026), Care {})
   labels = labels_among(atlas.as_drafted(Draft(borders, names), study, 70), [], none, 0.3)
   expect labels.map(label => label.region.name).sorted() == ["Hole", "Rest", "Ring"]
-  expect labels.all(label => is_in(label.region, label.at))
+  expect labels.all(label => owns(label.region, label.spot.at))
 }
 
 test "a draft's large region keeps its label when it's given a long name" {
@@ -92,7 +105,7 @@ test "on any map, at any size, a label's middle is on its own land or nearest to
       labels = labels_among(division, hospitals, pin, size)
       expect_well_placed(labels, size)
       expect labels.all(
-        label => not label.covers(label.at, pin.map(it => [it.head(size)]) else [], size)
+        label => not label.spot.covers(pin.map(it => [it.head(size)]) else [], size)
       )
     }
   }
@@ -101,7 +114,8 @@ test "on any map, at any size, a label's middle is on its own land or nearest to
 // The two lines reach from 12 pixels above `at` to 17 below it.
 fn expect_well_placed(labels: [Label], size: F64) {
   for i, label in labels {
-    expect label.region.towns.has(town_drawn_at(Point { ..label.at, y: label.at.y + 2.5 * size }))
-    expect not label.crowds(label.at, labels[..i], size)
+    at = label.spot.at
+    expect label.region.towns.has(town_drawn_at(Point { ..at, y: at.y + 2.5 * size }))
+    expect not label.spot.crowds(labels[..i].map(it => it.spot), size)
   }
 }

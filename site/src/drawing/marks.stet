@@ -42,7 +42,11 @@ pub fn hospital_areas(radii: [F64?]) -> List<Area> {
 // The town that the selection follows. Its name is over its pin, or under it with the other towns'.
 pub data Pin { town: Size, is_name_under: Bool }
 
-// `pixel` is how much of the map a pixel covers.
+// The room that a pin takes. `pixel` is how much of the map a pixel covers.
+pub fn Pin.areas(self, is_named: Bool, pixel: F64) -> List<Area> {
+  if is_named { [@head(pixel), @name(pixel)] } else { [@head(pixel)] }
+}
+
 pub fn Pin.head(self, pixel: F64) -> Area {
   area_at(seat_of(towns[@town]), 8.0 * pixel, -21.0 * pixel, 0.0)
 }

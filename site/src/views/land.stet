@@ -43,7 +43,7 @@ pub view Labels(labels: List<Label>, size: F64) {
   <g class="labels">
     for label in labels key label.region.id {
       <text
-        transform="translate({label.at.x} {label.at.y}) scale({size})"
+        transform="translate({label.spot.at.x} {label.spot.at.y}) scale({size})"
         class.missed={label.region.is_short}
       >
         <tspan>{label.region.name}</tspan>

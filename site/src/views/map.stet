@@ -2,6 +2,7 @@
 import browser
 import extra/zoomable { Zoom, Zoomable }
 import ../atlas { Division }
+import ../drawing/frame
 import ../drawing/labels { labels_among, towns_named_by }
 import ../drawing/marks { hospital_areas, hospital_radii }
 import ../drawing/shapes
@@ -11,9 +12,6 @@ import ../selection { Selection }
 import ./land { Hatching, Labels, Land, TownNames }
 import ./spotlight { Spotlight }
 import ./traffic { Flows, Hospitals, SelectedFlows }
-
-const map_width = 730.0
-const map_height = 660.0
 
 // `overlay` is another division, whose boundaries are drawn over this one.
 pub view StateMap(
@@ -28,13 +26,13 @@ pub view StateMap(
   // How many of the map's kilometers a pixel covers, before any zoom.
   var km_per_pixel = 1.0
 
-  fn watch_size(frame: HTMLElement) {
+  fn watch_size(box: HTMLElement) {
     ResizeObserver(_ => {
       @km_per_pixel = max(
-        map_width / F64(max(frame.client_width, 1)),
-        map_height / F64(max(frame.client_height, 1)),
+        frame.width / F64(max(box.client_width, 1)),
+        frame.height / F64(max(box.client_height, 1)),
       )
-    }).observe(frame)
+    }).observe(box)
   }
 
   // On a small map the words shrink a little, so that they leave some of it in sight.
@@ -47,11 +45,7 @@ pub view StateMap(
 
   <div class="frame" on.mount={watch_size(element)}>
     <Zoomable label="Map, {division.scheme.label}" zoom={edit @zoom} most={4.0} fills={true}>
-      <svg
-        class="map {division.scheme.name}"
-        viewBox="10 5 {map_width} {map_height}"
-        style.--px="{@pixel}px"
-      >
+      <svg class="map {division.scheme.name}" viewBox={frame.view_box} style.--px="{@pixel}px">
         <Hatching/>
         <path class="halo" d={shapes.state_outline}/>
         <Land division={division} selection={selection} on.select={on.select(value)}/>

@@ -1,6 +1,7 @@
 // Two maps next to each other, with ribbons that follow the towns from one to the other.
 import unicode
 import ../atlas { Comparison, Division, Scheme }
+import ../drawing/frame
 import ../drawing/labels { labels_among }
 import ../drawing/ribbons { Block, chart_height, chart_of }
 import ../made_up/state { towns }
@@ -39,7 +40,7 @@ view SmallMap(division: Division, on.select: Size) {
   live regions = division.regions
 
   <figure class="small-{division.scheme.name}">
-    <svg viewBox="10 5 730 660" role="img" aria-label="Small map, {division.scheme.label}">
+    <svg viewBox={frame.view_box} role="img" aria-label="Small map, {division.scheme.label}">
       <Land division={division} selection={none} on.select={on.select(value)}/>
       <Labels labels={labels_among(division, [], none, label_size)} size={label_size}/>
     </svg>
