@@ -3,6 +3,7 @@ import csv
 import fields { Fields }
 import ./atlas { Comparison, Scheme }
 import ./made_up/state { towns }
+import ./rules/beds { nearest_bed }
 import ./rules/csv_file
 import ./rules/flows { Balance }
 import ./rules/regions { Region }
@@ -46,9 +47,7 @@ fn status_of(region: Region) -> Text {
   if region.is_short { "Missed" } else { "Met" }
 }
 
-fn net_beds(bed_days: Balance) -> Int {
-  (Int(bed_days.received) - bed_days.sent + 182).floor_div(365)
-}
+fn net_beds(bed_days: Balance) -> Int { nearest_bed(Int(bed_days.received) - bed_days.sent) }
 
 expect net_beds(Balance { sent: 183 }) == -1 and net_beds(Balance { sent: 182 }) == 0
 expect net_beds(Balance { kept: 900, sent: 10, received: 193 }) == 1

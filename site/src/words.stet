@@ -1,6 +1,7 @@
 // How figures are written.
 import unicode
 import ./made_up/state { towns }
+import ./rules/beds { days_in_year, nearest_bed }
 import ./rules/draft { Draft }
 import ./rules/editing { Edit }
 import ./rules/flows { Balance }
@@ -40,12 +41,12 @@ pub fn admissions(count: Int) -> Text {
   "{count.with_commas()} {if count == 1 { "admission" } else { "admissions" }}"
 }
 
-// The beds that a year's bed days keep filled.
+// The beds that a year's bed days keep filled. Less than one is said so, and never rounded up.
 pub fn beds(bed_days: Int) -> Text {
-  if bed_days < 365 {
+  if bed_days < days_in_year {
     "less than one bed"
   } else {
-    "about {((bed_days + 182) / 365).with_noun("bed", "beds")}"
+    "about {nearest_bed(bed_days).with_noun("bed", "beds")}"
   }
 }
 

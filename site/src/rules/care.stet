@@ -11,6 +11,9 @@ pub table Specialty | label: Str         | stay: Size {
   neurosurgery      | "Neurosurgery"     | 11
 }
 
+// All specialties together, and then each by itself.
+pub const specialty_choices: List<Specialty?> = [none] + Specialty.all.map(it => some(it))
+
 pub table Urgency | label: Str {
   elective        | "Elective"
   urgent          | "Urgent"

@@ -4,7 +4,7 @@ import unicode
 import ./care { Specialty, Urgency }
 import ./counts { Count }
 import ./csv_file { Problem, plain, raw_cell, read_rows }
-import ./town { Town }
+import ./town { Town, town_numbers }
 
 pub const columns: List<Text> = ["year", "home", "hospital", "specialty", "urgency", "admissions"]
 
@@ -32,7 +32,7 @@ pub fn write_counts(towns: [Town], year: Int, counts: [Count]) -> Text {
 // Returns the counts of each year in the file. One bad row refuses the whole file, since regions
 // drawn from the rest would be wrong and look right.
 pub fn read_counts(towns: [Town], text: Str) -> Map<Int, List<Count>> fails Problem {
-  numbers = Map.of(List.filled_by(towns.size, it => Size(it)), it => (plain(towns[it].name), it))
+  numbers = Map.of(town_numbers(towns.size), it => (plain(towns[it].name), it))
   var years = Map<Int, List<Count>>()
   read_rows(text, csv.guess_separator(text), columns, reader => {
     year = whole_number(reader, "year", 1900, 2200)

@@ -4,7 +4,7 @@ import unicode
 import ./csv_file { Problem, plain, raw_cell, read_rows }
 import ./draft { Draft, Name, Refusal, name_from }
 import ./partition { Border }
-import ./town { Town }
+import ./town { Town, town_numbers }
 
 const columns: List<Text> = ["town", "region"]
 
@@ -15,7 +15,7 @@ pub fn write_draft(towns: [Town], draft: Draft) -> Text {
   // A name has to come back from a spreadsheet as it was, even one that looks like a number.
   var writer = csv.Writer.for_people(',', [:words, :words])
   writer.write_row(columns)
-  for town in List.filled_by(towns.size, it => it).sorted_by(it => plain(towns[it].name)) {
+  for town in town_numbers(towns.size).sorted_by(it => plain(towns[it].name)) {
     writer.write_row([towns[town].name, draft.names[town]])
   }
 
@@ -66,7 +66,7 @@ fn on_line(reader: csv.Reader, message: Str) -> Problem {
 }
 
 fn missing_from(found: Map<Int, Name>, towns: [Town]) -> Problem {
-  missing = List.filled_by(towns.size, it => it).filter(it => not found.has(it))
+  missing = town_numbers(towns.size).filter(it => not found.has(it))
   named = missing.first_items(most_named).map(it => towns[it].name).join(", ")
   more = if missing.size > most_named { " and {missing.size - most_named} more" } else { "" }
   Problem { message: "There's no row for {named}{more}." }

@@ -1,6 +1,7 @@
 // Moves many towns of a draft at once, holding back those that would leave a region in pieces.
 import ./draft { Draft, Name }
 import ./partition { Border, are_joined_up, fence_parts_none, pieces_of }
+import ./town { town_numbers }
 
 // Whether every region would be connected, if just the towns `a` and `b` went where they're wanted.
 // They may be the same town.
@@ -49,9 +50,7 @@ fn step_toward(draft: Draft, wanted: [Name]) -> Draft? {
   claim if are_joined_up(borders, wanted) { (result?.names else draft.names) == wanted }
   claim if result is none { is_stuck(draft, wanted) }
 
-  waiting = List
-    .filled_by(wanted.size, town => Size(town))
-    .filter(town => draft.names[town] != wanted[town])
+  waiting = town_numbers(wanted.size).filter(town => draft.names[town] != wanted[town])
   if waiting.is_empty() { return none }
   if regrouped(draft, wanted) is some(next) { return next }
   group = proposal(draft, wanted, waiting)
@@ -165,7 +164,7 @@ fn proposal(draft: Draft, wanted: [Name], waiting: [Size]) -> List<Size> {
 fn culprits(draft: Draft, names: [Name]) -> List<Size> {
   pieces = pieces_of(draft.partition.borders, names)
   (piece_of, sizes) = (pieces.region_of, pieces.sizes())
-  towns = List.filled_by(names.size, town => Size(town))
+  towns = town_numbers(names.size)
   staying = towns.filter(town => names[town] == draft.names[town])
 
   // A region goes on from a town that stays in it, or from its largest piece if none does.

@@ -1,5 +1,6 @@
 // A division of the state into regions. Towns are known by their numbers, and each region is known
 // by the number of one of its own towns.
+import ./town { town_numbers }
 
 // Two towns that touch.
 pub data Border { a: Size, b: Size }
@@ -39,7 +40,7 @@ pub fn Partition.new(town_count: Size, borders: [Border]) -> Partition {
   claim every town in 0..town_count { result.region_of[town] == town }
   claim region_count(result.region_of) == town_count
 
-  Partition { borders, region_of: List.filled_by(town_count, town => town) }
+  Partition { borders, region_of: town_numbers(town_count) }
 }
 
 // Merges the regions on the two sides of a border. The result goes by the number of the region that

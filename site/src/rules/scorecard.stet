@@ -1,16 +1,15 @@
 // How one map does for every specialty at once.
-import ./care { Care, Specialty, Urgency }
+import ./beds { nearest_bed }
+import ./care { Care, Specialty, Urgency, specialty_choices }
 import ./counts { Count, counted, counts_of, days_counted, flows_of, is_for }
 import ./flows { Balance, Percent, balances }
 import ./partition { Partition }
 import ./regions { Regions }
 
-// The columns, of which the first is for all specialties together.
-pub const specialties: List<Specialty?> = [none] + Specialty.all.map(it => some(it))
-
 pub data Cell { balance: Balance, is_short: Bool }
 
-// `beds` are those that the residents fill anywhere on an average day, for all specialties.
+// There's a cell for each of `specialty_choices`. `beds` are those that the residents fill anywhere
+// on an average day, for all specialties.
 pub data Score { name: Text, cells: List<Cell>, beds: Int }
 
 spec fn counts_for(year: [Count], specialty: Specialty?, urgency: Urgency?) -> [Count] {
@@ -41,9 +40,9 @@ pub fn region_scores(
   claim every row, region in regions.all {
     score = result[row]
     score.name == region.name
-      and score.cells.size == specialties.size
+      and score.cells.size == specialty_choices.size
       and every column, cell in score.cells {
-        counts = counts_for(year, specialties[column], urgency)
+        counts = counts_for(year, specialty_choices[column], urgency)
         kept = counted(counts, region_of, region.id, :kept)
         sent = counted(counts, region_of, region.id, :sent)
         cell.balance.kept == kept
@@ -61,7 +60,8 @@ pub fn region_scores(
     )
   }
 
-  columns = specialties.map(specialty => balances_for(regions.partition, year, specialty, urgency))
+  columns =
+    specialty_choices.map(specialty => balances_for(regions.partition, year, specialty, urgency))
   bed_days = bed_days_from_each(regions.partition, counts_of(Care { urgency }, year))
   regions.all.map(region => Score {
     name: region.name,
@@ -76,9 +76,9 @@ pub fn region_scores(
 // The whole state's row, where an admission is kept if it stays in its region. The target is for
 // regions, so this is never marked.
 pub fn state_score(name: Str, partition: Partition, year: [Count], urgency: Urgency?) -> Score {
-  claim result.cells.size == specialties.size
+  claim result.cells.size == specialty_choices.size
   claim every column, cell in result.cells {
-    counts = counts_for(year, specialties[column], urgency)
+    counts = counts_for(year, specialty_choices[column], urgency)
     not cell.is_short
       and cell.balance.kept + cell.balance.sent == counts.sum(count => count.admissions)
       and cell.balance.kept == staying(counts, partition.region_of)
@@ -91,7 +91,7 @@ pub fn state_score(name: Str, partition: Partition, year: [Count], urgency: Urge
 
   Score {
     name,
-    cells: specialties.map(specialty => Cell {
+    cells: specialty_choices.map(specialty => Cell {
       balance: state_balance(partition, counts_of(Care { specialty, urgency }, year)),
       is_short: false,
     }),
@@ -142,7 +142,3 @@ fn bed_days_from_each(partition: Partition, counts: [Count]) -> List<Size> {
 
   days
 }
-
-fn nearest_bed(bed_days: Size) -> Int { (bed_days + 182) / 365 }
-
-expect [182, 183, 547, 548].map(nearest_bed) == [0, 1, 1, 2]

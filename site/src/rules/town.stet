@@ -5,6 +5,11 @@ import ./care { Specialty }
 // and `offers` is empty if it has none.
 pub data Town { name: Text, x: u16, y: u16, population: Int, offers: List<Specialty> = [] }
 
+// A town is known by its place in the state's list. This returns all of those numbers, in order.
+pub fn town_numbers(town_count: Size) -> List<Size> {
+  List.filled_by(town_count, town => Size(town))
+}
+
 pub fn Town.has_hospital(self) -> Bool { not @offers.is_empty() }
 
 // Distances are in a straight line, to the nearest kilometer. So two hospitals that the page shows

@@ -2,7 +2,7 @@
 import ../atlas { Division }
 import ../drawing/shapes
 import ../made_up/state { towns }
-import ../rules/care { Care, Specialty, Urgency }
+import ../rules/care { Care, Specialty, Urgency, specialty_choices }
 import ../rules/counts { Count }
 import ../rules/flows { Percent }
 import ../rules/merging { Goal }
@@ -17,7 +17,7 @@ pub view SpecialtyPicker(
   <fieldset class="specialties">
     <legend>"Specialty"</legend>
     <div>
-      for i, choice in [none] + Specialty.all.map(it => some(it)) key i {
+      for i, choice in specialty_choices key i {
         <SpecialtyButton
           care={Care { specialty: choice, urgency }}
           counts={counts}

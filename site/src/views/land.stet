@@ -48,8 +48,7 @@ pub view Labels(labels: List<Label>, size: F64) {
       >
         <tspan>{label.region.name}</tspan>
         <tspan class="share" x="0" y="14">
-          if label.region.is_short { "▼ " }
-          {words.kept_share(label.region.balance)}
+          {words.marked_share(label.region.balance, label.region.is_short)}
         </tspan>
       </text>
     }

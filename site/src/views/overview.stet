@@ -57,9 +57,7 @@ view RegionList(division: Division, target: Percent, on.select: Size) {
           >
             <span class="name">{region.name}</span>
             <Meter region={region} target={target}/>
-            <span class="share">
-              if region.is_short { "▼ " } {words.kept_share(region.balance)}
-            </span>
+            <span class="share">{words.marked_share(region.balance, region.is_short)}</span>
           </button>
         </li>
       }

@@ -5,9 +5,10 @@ import icons { Icon }
 import extra/data_table { Query, column }
 import ../atlas { Comparison }
 import ../local_files
+import ../rules/care { specialty_choices }
 import ../rules/counts { Count }
 import ../rules/csv_file
-import ../rules/scorecard { Score, region_scores, specialties, state_score }
+import ../rules/scorecard { Score, region_scores, state_score }
 import ../words
 
 // `place` is where a row's score is in the list.
@@ -15,7 +16,7 @@ data ScoreRow { place: Size, region: Text, beds: Int }
 
 ScoreRow is Fields
 
-const headings: List<Text> = specialties.map(specialty => specialty?.label else "All")
+const headings: List<Text> = specialty_choices.map(specialty => specialty?.label else "All")
 
 // `counts` are all of the year's.
 pub view Scorecard(comparison: Comparison, counts: List<Count>, on.select: Size) {

@@ -6,6 +6,7 @@ import ../atlas { Comparison, Scheme }
 import ../local_files
 import ../made_up/state { towns }
 import ../rows { detour_row, region_rows, town_rows, towns_as_csv }
+import ../rules/town { town_numbers }
 import ../rules/trade { detours_from }
 import ../selection { Selection }
 
@@ -163,7 +164,7 @@ view DetourTable(comparison: Comparison, selection: Selection?, edit query: Quer
   live homes = if selection is some(chosen) {
     chosen.region.towns
   } else {
-    List.filled_by(towns.size, it => Size(it))
+    town_numbers(towns.size)
   }
 
   live detours = detours_from(@homes, comparison.study.bypasses).map(detour_row)
