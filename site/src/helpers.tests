@@ -41,7 +41,7 @@ pub fn open_small_year(address: Str = "/") -> BrowserTab {
   tab
 }
 
-// Returns an attribute of every element that matches, in alphabetical order.
+// Returns an attribute of every element that matches, sorted by character code.
 pub fn attributes(tab: BrowserTab, selector: Str, name: Str) -> List<Text> {
   List
     .filled_by(

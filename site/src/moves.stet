@@ -3,15 +3,16 @@ import ./atlas { Comparison, as_drafted }
 import ./made_up/state { towns }
 import ./rules/draft { Draft }
 import ./rules/editing { edited }
+import ./rules/name_order { by_character_code }
 import ./rules/regions { Region, Regions }
 
 // The region that a town leaves and the one that it enters, as they'd be afterward. `left` is none
 // if that was its last town.
 pub data Outcome { left: Region?, entered: Region }
 
-// Returns the regions that border any of these towns, in alphabetical order.
+// Returns the regions that border any of these towns, by the character codes of their names.
 pub fn neighbors_of(members: [Size], regions: Regions) -> List<Region> {
-  regions.partition.regions_beside(members).map(id => copy regions.of(id)).sorted_by(it => it.name)
+  regions.partition.regions_beside(members).map(id => copy regions.of(id)).sorted_by(it => by_character_code(it.name))
 }
 
 // Returns none if the move would be refused.

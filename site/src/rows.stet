@@ -6,6 +6,7 @@ import ./made_up/state { towns }
 import ./rules/beds { nearest_bed }
 import ./rules/csv_file
 import ./rules/flows { Balance }
+import ./rules/name_order { by_character_code }
 import ./rules/regions { Region }
 import ./rules/trade { Detour }
 
@@ -95,7 +96,7 @@ pub fn towns_as_csv(comparison: Comparison) -> Text {
   ]
   width = if comparison.has(:draft) { headings.size } else { headings.size - 2 }
   writer.write_row(headings[..width])
-  for row in town_rows(comparison).sorted_by(it => it.town) {
+  for row in town_rows(comparison).sorted_by(it => by_character_code(it.town)) {
     cells: List<Text> = [
       row.town,
       "{row.residents}",

@@ -1,3 +1,4 @@
+import ../rules/csv_file { plain }
 import ../rules/partition { Partition }
 import ./plane { Point }
 
@@ -7,8 +8,8 @@ test "every town can be reached from every other" {
   expect whole.regions().size == 1
 }
 
-test "no two towns have the same name" {
-  expect Set.of(towns.map(town => town.name)).size == towns.size
+test "no two towns have the same name, even without their accents and capitals" {
+  expect Set.of(towns.map(town => plain(town.name))).size == towns.size
 }
 
 test "towns agree on the borders that they share" {

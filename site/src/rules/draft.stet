@@ -2,7 +2,7 @@
 // target can change it.
 import unicode
 import ./partition { Border, Partition, are_joined_up, pieces_of, pieces_show_if_joined_up }
-import ./town { Town }
+import ./town { Town, listed }
 
 pub const longest_name = 40
 
@@ -25,7 +25,7 @@ pub fn Refusal.message(self, towns: [Town]) -> Text {
     :look_alike(a, b) => "The names “{a}” and “{b}” differ only in their capitals."
     :in_pieces([name]) => "The region “{name}” is in pieces."
     :in_pieces(names) => "These regions are in pieces: {names.map(it => "“{it}”").join(", ")}."
-    :cuts_off(stranded) => "{stranded.map(it => towns[it].name).sorted().join(", ")} would be cut off from the rest of the region."
+    :cuts_off(numbers) => "{listed(numbers, towns)} would be cut off from the rest of the region."
     :not_next_door => "It doesn't border that region."
   }
 }

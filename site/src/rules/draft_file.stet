@@ -3,6 +3,7 @@ import csv
 import unicode
 import ./csv_file { Problem, plain, raw_cell, read_rows }
 import ./draft { Draft, Name, Refusal, name_from }
+import ./name_order { alphabetical }
 import ./partition { Border }
 import ./town { Town, town_numbers }
 
@@ -15,7 +16,7 @@ pub fn write_draft(towns: [Town], draft: Draft) -> Text {
   // A name has to come back from a spreadsheet as it was, even one that looks like a number.
   var writer = csv.Writer.for_people(',', [:words, :words])
   writer.write_row(columns)
-  for town in town_numbers(towns.size).sorted_by(it => plain(towns[it].name)) {
+  for town in town_numbers(towns.size).sorted_by(it => alphabetical(towns[it].name)) {
     writer.write_row([towns[town].name, draft.names[town]])
   }
 

@@ -1,8 +1,7 @@
 // Which region of a draft treats the most of each town's residents.
-import text_search
-import unicode
 import ./counts { Count }
 import ./draft { Draft, Name }
+import ./name_order { alphabetical }
 
 // The admissions of a town's residents in all the hospitals of one region.
 pub spec fn treated_in(counts: [Count], names: [Name], home: Int, region: Name) -> Int {
@@ -88,6 +87,3 @@ fn favorite_of(town: Size, treated: [Int], places: [(Text, Text)], region_of: [S
 
   best
 }
-
-// A key to sort names by. Accents count only between names that are otherwise the same.
-pub fn alphabetical(name: Str) -> (Text, Text) { (text_search.fold(name), unicode.lower(name)) }

@@ -1,8 +1,9 @@
 // "Follow the patients": each town of a draft goes to the region that treats the most of its
 // residents.
 import ./draft { Draft, Name }
-import ./favorites { alphabetical, favorites, is_favorite, treated_in }
+import ./favorites { favorites, is_favorite, treated_in }
 import ./holding_back { is_stuck, moved_toward }
+import ./name_order { alphabetical }
 import ./partition { are_joined_up }
 import ./study { Study }
 import ./town { Town }

@@ -1,5 +1,6 @@
 // The towns of a state, and the care that their hospitals offer.
 import ./care { Specialty }
+import ./name_order { by_character_code }
 
 // `x` and `y` are kilometers east and south of the map's corner. A town has at most one hospital,
 // and `offers` is empty if it has none.
@@ -8,6 +9,11 @@ pub data Town { name: Text, x: u16, y: u16, population: Int, offers: List<Specia
 // A town is known by its place in the state's list. This returns all of those numbers, in order.
 pub fn town_numbers(town_count: Size) -> List<Size> {
   List.filled_by(town_count, town => Size(town))
+}
+
+// Lists some towns' names with commas between them, by their character codes.
+pub fn listed(numbers: [Size], towns: [Town]) -> Text {
+  numbers.map(number => towns[number].name).sorted_by(name => by_character_code(name)).join(", ")
 }
 
 pub fn Town.has_hospital(self) -> Bool { not @offers.is_empty() }

@@ -6,6 +6,7 @@ import ../drafts
 import ../made_up/state { towns }
 import ../rules/flows { Percent }
 import ../rules/regions { Region }
+import ../rules/town { listed }
 import ../rules/trade { overlaps }
 import ../selection { Lens, Selection }
 import ../words
@@ -93,7 +94,7 @@ view Overlaps(region: Region, other: Division, on.select: Size) {
           "{overlap.towns.size} in {overlap.other.name}"
         </button>
         " "
-        <small>{overlap.towns.map(town => towns[town].name).sorted().join(", ")}</small>
+        <small>{listed(overlap.towns, towns)}</small>
       </p>
     }
   </section>

@@ -3,10 +3,11 @@ import text_search
 import unicode
 import widgets/combobox { Combobox }
 import ../made_up/state { towns }
+import ../rules/name_order { alphabetical }
 import ../rules/town { town_numbers }
 
 const by_name: List<Size> =
-  town_numbers(towns.size).sorted_by(number => text_search.fold(towns[number].name))
+  town_numbers(towns.size).sorted_by(number => alphabetical(towns[number].name))
 
 // `on.escape` is called for an Escape that's pressed while the field is empty.
 pub view TownSearch(on.pick: Size, on.escape) {
