@@ -12,7 +12,9 @@ pub data Outcome { left: Region?, entered: Region }
 
 // Returns the regions that border any of these towns, by the character codes of their names.
 pub fn neighbors_of(members: [Size], regions: Regions) -> List<Region> {
-  regions.partition.regions_beside(members).map(id => copy regions.of(id)).sorted_by(it => by_character_code(it.name))
+  regions.partition.regions_beside(members)
+    .map(id => copy regions.of(id))
+    .sorted_by(it => by_character_code(it.name))
 }
 
 // Returns none if the move would be refused.

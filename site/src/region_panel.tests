@@ -100,7 +100,7 @@ test "a region lists its towns on the other map, and leads there" {
   expect tab.has_text(css(".about"), "As traveled · ") and tab.count(css(".map.traveled")) == 1
 }
 
-test "a region that the size limit holds back says so" {
+test "a region that the size limit keeps from the target says so" {
   tab = open_tab("/?specialty=neurosurgery&limit=5&town=Umburana")
   expect tab.has_text(css(".standing"), "Joining any neighbor would break the size limit.")
 }
@@ -123,7 +123,7 @@ test "a town is found without its accents, and pinned on the map" {
   expect tab.texts(css(".panel h2")) == ["Chapada"]
 }
 
-test "an official region isn't said to be held back by the size limit" {
+test "an official region isn't said to be kept from the target by the size limit" {
   tab = open_small_year("/?scheme=official&town=Jacitinã&limit=5")
   expect tab.texts(css(".standing p")) == ["It treats 13% of its own: 40 of 300 admissions."]
 }

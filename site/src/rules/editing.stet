@@ -52,8 +52,8 @@ pub fn edited(draft: Draft, towns: [Town], change: Edit) -> Draft fails Refusal 
 
   moving: List<Size> = match change {
     :move(town, _) | :split(town, _) => {
-      stranded = cut_off(draft, towns, town)
-      if not stranded.is_empty() { fail Refusal.cuts_off(stranded) }
+      cut_off_towns = cut_off(draft, towns, town)
+      if not cut_off_towns.is_empty() { fail Refusal.cuts_off(cut_off_towns) }
       [town]
     }
     :join(town, _) | :rename(town, _) => draft.partition.towns_in(draft.partition.region_of[town])

@@ -2,7 +2,7 @@
 // residents.
 import ./draft { Draft, Name }
 import ./favorites { favorites, is_favorite, treated_in }
-import ./holding_back { is_stuck, moved_toward }
+import ./holding_back { is_stuck, move_until_stuck }
 import ./name_order { alphabetical }
 import ./partition { are_joined_up }
 import ./study { Study }
@@ -52,7 +52,7 @@ pub fn follow_patients(draft: Draft, towns: [Town], study: Study) -> Followed {
   claim if favorites(draft, counts) returns wanted { is_stuck(result.draft, wanted) }
 
   wanted = favorites(draft, study.counts)
-  after = moved_toward(draft, wanted)
+  after = move_until_stuck(draft, wanted)
   var moves = List<Move>(), held_back: Size = 0
   for town, to in after.names {
     invariant every move in moves { move.town < town }

@@ -3,27 +3,28 @@ import ./draft { Draft, Name }
 import ./partition { Border, are_joined_up, fence_parts_none, pieces_of }
 import ./town { town_numbers }
 
-// Whether every region would be connected, if just the towns `a` and `b` went where they're wanted.
-// They may be the same town.
-pub spec fn can_move(draft: Draft, wanted: [Name], a: Int, b: Int) -> Bool {
+// Whether every region would be connected, if just the towns in `group` went where they're wanted.
+pub spec fn can_move(draft: Draft, wanted: [Name], group: [Int]) -> Bool {
   are_joined_up(
     draft.partition.borders,
     range_list(0, draft.names.size)
-      .map(it => if it == a or it == b { wanted[it] } else { draft.names[it] }),
+      .map(it => if group.has(it) { wanted[it] } else { draft.names[it] }),
   )
 }
 
 // Whether no town that's away from where it's wanted could go there, alone or with one other.
 pub spec fn is_stuck(draft: Draft, wanted: [Name]) -> Bool {
   every a, name in draft.names {
-    every b, other in draft.names {
-      if a <= b and name != wanted[a] and other != wanted[b] { not can_move(draft, wanted, a, b) }
+    if name != wanted[a] {
+      not can_move(draft, wanted, [a]) and every b, other in draft.names {
+        if a < b and other != wanted[b] { not can_move(draft, wanted, [a, b]) }
+      }
     }
   }
 }
 
 // `wanted` has one of the draft's names for each town. A town goes there, or stays where it is.
-pub fn moved_toward(draft: Draft, wanted: [Name]) -> Draft {
+pub fn move_until_stuck(draft: Draft, wanted: [Name]) -> Draft {
   require wanted.size == draft.names.size
   spec borders = draft.partition.borders
   claim result.partition.borders == borders and result.names.size == wanted.size
@@ -33,12 +34,16 @@ pub fn moved_toward(draft: Draft, wanted: [Name]) -> Draft {
   claim if are_joined_up(borders, wanted) { result.names == wanted }
   claim is_stuck(result, wanted)
 
+  // Each move can open the way for another, so the search starts again after it.
   var reached = copy draft
-  loop { reached = step_toward(reached, wanted) else return reached }
+  loop {
+    reached = move_next_group(reached, wanted) else return reached
+  }
 }
 
-// Holding one town back can open the way for another, so this is repeated until it returns none.
-fn step_toward(draft: Draft, wanted: [Name]) -> Draft? {
+// Moves the first group of towns that it finds can move, or returns none if it finds no group. One
+// move can also close the way for another, so the order of the tries decides who's held back.
+fn move_next_group(draft: Draft, wanted: [Name]) -> Draft? {
   require wanted.size == draft.names.size
   spec borders = draft.partition.borders
   claim if result is some(next) {
@@ -52,54 +57,78 @@ fn step_toward(draft: Draft, wanted: [Name]) -> Draft? {
 
   waiting = town_numbers(wanted.size).filter(town => draft.names[town] != wanted[town])
   if waiting.is_empty() { return none }
-  if regrouped(draft, wanted) is some(next) { return next }
-  group = proposal(draft, wanted, waiting)
-  if not group.is_empty() and regrouped(draft, names_after(draft, wanted, group)) is some(next) {
-    return next
-  }
 
+  // Everyone is tried first, since no town may be held back if all can move.
+  prove wanted == range_list(0, draft.names.size)
+    .map(it => if waiting.has(it) { wanted[it] } else { draft.names[it] })
+  prove can_move(draft, wanted, waiting) == are_joined_up(borders, wanted)
+  if try_moving(draft, wanted, waiting) is some(next) { return next }
+
+  // Next come all but those that look to be at fault. This moves most towns in one go, and keeps
+  // together the larger groups that the tries below would miss or break up.
+  group = guess_group(draft, wanted, waiting)
+  if not group.is_empty() and try_moving(draft, wanted, group) is some(next) { return next }
+
+  // That guess can blame a town wrongly, so each is tried alone.
   for at, town in waiting {
-    invariant every earlier in waiting[..at] { not can_move(draft, wanted, earlier, earlier) }
+    invariant every earlier in waiting[..at] { not can_move(draft, wanted, [earlier]) }
 
-    if moved(draft, wanted, town, town) is some(next) { return next }
+    if try_moving(draft, wanted, [town]) is some(next) { return next }
   }
 
+  // Two may be able to move only together. There can be thousands of pairs, so they're last.
   for at, a in waiting {
     invariant every earlier in waiting[..at] {
       every other in waiting {
-        other <= earlier or not can_move(draft, wanted, earlier, other)
+        other <= earlier or not can_move(draft, wanted, [earlier, other])
       }
     }
 
     for b in waiting {
-      if a < b and moved(draft, wanted, a, b) is some(next) { return next }
+      if a < b and try_moving(draft, wanted, [a, b]) is some(next) { return next }
     }
   }
 
   none
 }
 
-// Returns the draft with just these two towns where they're wanted, or none if they can't move.
-fn moved(draft: Draft, wanted: [Name], a: Size, b: Size) -> Draft? {
-  require wanted.size == draft.names.size and a < wanted.size and b < wanted.size
-  claim (result is not none) == can_move(draft, wanted, a, b)
+// Returns the draft with just this group where they're wanted, or none if a region would be in
+// pieces.
+fn try_moving(draft: Draft, wanted: [Name], group: [Size]) -> Draft? {
+  require wanted.size == draft.names.size and every town in group { town < wanted.size }
+  claim (result is not none) == can_move(draft, wanted, group)
   claim if result is some(next) {
     next.partition.borders == draft.partition.borders
       and next.names.size == wanted.size
-      and every town, name in next.names { name == wanted[town] or name == draft.names[town] }
+      and every town, name in next.names {
+        name == if group.has(town) { wanted[town] } else { draft.names[town] }
+      }
   }
 
-  names = names_after(draft, wanted, [a, b])
-  prove names == range_list(0, wanted.size)
-    .map(it => if it == a or it == b { wanted[it] } else { draft.names[it] })
+  names = names_if_moved(draft, wanted, group)
 
-  // There can be thousands of pairs to try, and this quickly rules out most.
-  if [a, b].any(town => is_stranded(draft.partition.borders, names, town)) { return none }
-  regrouped(draft, names)
+  // Making a draft is slow, and this quickly rules out most groups.
+  if group.any(town => is_isolated(draft.partition.borders, names, town)) { return none }
+  Draft(draft.partition.borders, names) catch refusal {
+    if refusal is :in_pieces(_) {
+      none
+    } else {
+      panic("a draft's own names differ from each other")
+    }
+  }
+}
+
+// Returns the name of each town's region, whether or not that leaves the regions connected.
+fn names_if_moved(draft: Draft, wanted: [Name], group: [Size]) -> List<Name> {
+  List.filled_by(draft.names.size, town => if group.has(town) {
+    copy wanted[town]
+  } else {
+    copy draft.names[town]
+  })
 }
 
 // Whether a town's region has other towns, but none that borders it.
-fn is_stranded(borders: [Border], names: [Name], town: Size) -> Bool {
+fn is_isolated(borders: [Border], names: [Name], town: Size) -> Bool {
   require town < names.size
     and every border in borders { border.a < names.size and border.b < names.size }
   claim if result { not are_joined_up(borders, names) }
@@ -124,37 +153,12 @@ fn is_stranded(borders: [Border], names: [Name], town: Size) -> Bool {
   false
 }
 
-// Returns none if a region would be in pieces.
-fn regrouped(draft: Draft, names: [Name]) -> Draft? {
-  require names.size == draft.names.size
-  claim (result is not none) == are_joined_up(draft.partition.borders, names)
-  claim if result is some(next) {
-    next.names == names and next.partition.borders == draft.partition.borders
-  }
-
-  Draft(draft.partition.borders, names) catch refusal {
-    if refusal is :in_pieces(_) {
-      none
-    } else {
-      panic("a draft's own names differ from each other")
-    }
-  }
-}
-
-fn names_after(draft: Draft, wanted: [Name], moving: [Size]) -> List<Name> {
-  List.filled_by(draft.names.size, town => if moving.has(town) {
-    copy wanted[town]
-  } else {
-    copy draft.names[town]
-  })
-}
-
 // Returns towns that can move together. It starts from all of them, and not from none, since some
-// can move only if others do. Draft.new has the last word, so no proved rule rests on this.
-fn proposal(draft: Draft, wanted: [Name], waiting: [Size]) -> List<Size> {
+// can move only if others do. `try_moving` has the last word, so no proved rule rests on this.
+fn guess_group(draft: Draft, wanted: [Name], waiting: [Size]) -> List<Size> {
   var moving = waiting.list()
   loop {
-    held = culprits(draft, names_after(draft, wanted, moving))
+    held = culprits(draft, names_if_moved(draft, wanted, moving))
     if held.is_empty() { return moving }
     moving.retain(town => not held.has(town))
   }
@@ -174,10 +178,15 @@ fn culprits(draft: Draft, names: [Name]) -> List<Size> {
   }
 
   apart = towns.filter(town => roots.get(names[town]).map(root => piece_of[root]) != piece_of[town])
+
+  // First blame the newcomers that reach neither their region's root nor any town that stays in it.
   strays = apart.filter(town => not staying.any(it => piece_of[it] == piece_of[town]))
   if not strays.is_empty() { return strays }
-  stranded = apart.first_where(town => staying.has(town)) else return []
-  bridge(draft, names, stranded, roots.get(names[stranded]) else panic("a region has a root"))
+
+  // Otherwise a town that stays has been cut off, and those that were its way to the root are
+  // blamed.
+  cut_off = apart.first_where(town => staying.has(town)) else return []
+  bridge(draft, names, cut_off, roots.get(names[cut_off]) else panic("a region has a root"))
 }
 
 // Returns the fewest towns that have to stay in a region, for two that do stay to reach each other.

@@ -17,7 +17,7 @@ fn named(rows: Str) -> List<Name> {
 }
 
 fn after(before: Str, wanted: Str) -> Text {
-  moved_toward(Draft(grid, named(before)), named(wanted)).names
+  move_until_stuck(Draft(grid, named(before)), named(wanted)).names
     .chunks(4)
     .map(row => row.join(""))
     .join(" ")
@@ -82,7 +82,7 @@ test "whatever is wanted, regions stay connected, and no one or two held-back to
   var wanted = copy before
   for (town, to) in wishes { wanted[town] = before[to] }
   draft = Draft(grid, before)
-  names = moved_toward(draft, wanted).names
+  names = move_until_stuck(draft, wanted).names
   expect is_connected(names) and (names == wanted) == is_connected(wanted)
   for town, name in names {
     if name == wanted[town] { continue }
@@ -95,5 +95,5 @@ test "whatever is wanted, regions stay connected, and no one or two held-back to
   }
 
   waiting = List.filled_by(12, town => Size(town)).filter(town => before[town] != wanted[town])
-  expect is_connected(names_after(draft, wanted, proposal(draft, wanted, waiting)))
+  expect is_connected(names_if_moved(draft, wanted, guess_group(draft, wanted, waiting)))
 }

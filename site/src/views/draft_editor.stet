@@ -17,7 +17,7 @@ pub view DraftEditor(draft: Draft, comparison: Comparison, selection: Selection)
   live name = towns[@town].name
   live region = selection.region
   live regions = comparison.by(:draft).regions
-  live stranded = cut_off(draft, towns, @town)
+  live cut_off_towns = cut_off(draft, towns, @town)
   live destinations = neighbors_of([@town], @regions)
 
   fn make(change: Edit) {
@@ -27,9 +27,9 @@ pub view DraftEditor(draft: Draft, comparison: Comparison, selection: Selection)
   <section class="editor" aria-label="Edit the draft">
     <div class="moves">
       <h3>"Move {@name}" <small>"Treats its own, before → after"</small></h3>
-      if not @stranded.is_empty() {
+      if not @cut_off_towns.is_empty() {
         <p class="alert warning">
-          "{@name} can't leave {@region.name}. {Refusal.cuts_off(@stranded).message(towns)}"
+          "{@name} can't leave {@region.name}. {Refusal.cuts_off(@cut_off_towns).message(towns)}"
         </p>
       } else if @destinations.is_empty() {
         <p class="muted">"It borders no other region."</p>
@@ -44,7 +44,11 @@ pub view DraftEditor(draft: Draft, comparison: Comparison, selection: Selection)
           }
         </button>
       }
-      <button class="small" disabled={not @stranded.is_empty()} on.click={@naming = :new_region}>
+      <button
+        class="small"
+        disabled={not @cut_off_towns.is_empty()}
+        on.click={@naming = :new_region}
+      >
         "Make it a new region"
       </button>
     </div>

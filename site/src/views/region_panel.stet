@@ -112,6 +112,10 @@ fn explain(region: Region, scheme: Scheme) -> Text {
     "It treats {words.kept_share(balance)} of its own: {balance.kept.with_commas()} of {words.admissions(balance.residents())}."
   }
 
-  is_held_back = scheme == :traveled and region.is_short and region.towns.size < towns.size
-  if is_held_back { "{figures} Joining any neighbor would break the size limit." } else { figures }
+  is_limited_by_size = scheme == :traveled and region.is_short and region.towns.size < towns.size
+  if is_limited_by_size {
+    "{figures} Joining any neighbor would break the size limit."
+  } else {
+    figures
+  }
 }
