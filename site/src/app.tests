@@ -1,5 +1,5 @@
 import test_tabs { css, open_tab, role, wait }
-import ./helpers { click_town, open_official_draft, region_of }
+import ./helpers/page { click_town, open_official_draft, region_of }
 import ./made_up/admissions
 
 with test_tabs

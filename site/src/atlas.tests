@@ -1,5 +1,7 @@
+import ./helpers/flood_fill { walk }
 import ./made_up/admissions
 import ./rules/care { Care, Specialty, Urgency }
+import ./rules/town { town_numbers }
 
 test "on the made-up counts, every region meets the target and differs in color from its neighbors" {
   study = Study(towns, admissions.counts_in(2026), Care { specialty: each(Specialty.all) })
@@ -18,29 +20,15 @@ test "on the made-up counts, a walk from each hub covers its region and a plain 
   year = admissions.counts_in(2024)
   care = Care { urgency: each(Urgency.all) }
   study = Study(towns, year, care)
-  both = Comparison(2024, 80, study, merge(study, Goal { target: 80, most_towns: 15 }))
-  for regions in [both.traveled.regions, both.official.regions] {
-    expect regions.all.flat_map(region => region.towns).sorted()
-      == List.filled_by(towns.size, it => Size(it))
+  comparison = Comparison(2024, 80, study, merge(study, Goal { target: 80, most_towns: 15 }))
+  for regions in [comparison.traveled.regions, comparison.official.regions] {
+    expect regions.all.flat_map(region => region.towns).sorted() == town_numbers(towns.size)
     for region in regions.all {
-      expect walk(region.hub, region.towns).sorted() == region.towns
+      expect walk(borders, region.hub, region.towns).sorted() == region.towns
       own = year.filter(count => count.urgency == care.urgency and region.towns.has(count.home))
       kept = own.filter(count => region.towns.has(count.hospital)).sum(count => count.admissions)
       expect region.balance.kept == kept
       expect region.is_short == (kept * 100 < 80 * own.sum(count => count.admissions))
     }
   }
-}
-
-// Returns the towns that can be reached from `start` without leaving `allowed`.
-fn walk(start: Size, allowed: [Size]) -> List<Size> {
-  var reached: List<Size> = [start]
-  for _ in allowed {
-    for border in borders {
-      if reached.has(border.a) and allowed.has(border.b) { reached.push_unique(border.b) }
-      if reached.has(border.b) and allowed.has(border.a) { reached.push_unique(border.a) }
-    }
-  }
-
-  reached
 }

@@ -1,6 +1,6 @@
 import test_tabs { BrowserTab, css }
 import ./app
-import ./helpers { header, open_file, open_official_draft }
+import ./helpers/page { header, open_counts, open_official_draft }
 
 with test_tabs
 
@@ -21,7 +21,7 @@ test "the tables round to the nearest bed, while the panel says when there's les
     (72, "less than one bed", "-1", "+1", "1"),
     (73, "about 1 bed", "-1", "+1", "1"),
   ] {
-    open_file(tab, "one.csv", header + "2026,Jacitinã,Santa Iolanda,general,urgent,{admissions}")
+    open_counts(tab, "one.csv", header + "2026,Jacitinã,Santa Iolanda,general,urgent,{admissions}")
     expect tab.is_visible("Its residents fill {filled} in other regions on an average day.")
     expect cell(tab, ".tables", "Chapada", 8) == chapada
     expect cell(tab, ".tables", "Agreste", 8) == agreste

@@ -1,6 +1,6 @@
 import test_tabs { BrowserTab, css, role }
 import ./app
-import ./helpers {
+import ./helpers/page {
   click_town, draft_summary, drawn_regions, open_official_draft, save_name, standing, totals,
 }
 

@@ -1,7 +1,7 @@
 import test_tabs { BrowserTab, css, open_tab, role, wait }
 import ./app
-import ./helpers {
-  draft_summary, drawn_regions, open_draft_file, open_official_draft, save_name, totals,
+import ./helpers/page {
+  draft_summary, drawn_regions, open_draft, open_official_draft, save_name, totals,
 }
 import ./made_up/state { towns }
 
@@ -28,7 +28,7 @@ test "an edited draft comes back from its link and its file, with its rows in an
   expect drawn_regions(linked) == regions and draft_summary(linked) == (9, 4, totals("64,714"))
   for rows in [lines[1..].map(it => copy it), lines[1..].reversed()] {
     other = open_tab("/")
-    open_draft_file(other, "{lines[0]}\n{rows.join("\n")}")
+    open_draft(other, "{lines[0]}\n{rows.join("\n")}")
     expect other.count(css(".map.draft")) == 1 and other.count(css("dialog")) == 0
     expect drawn_regions(other) == regions and draft_summary(other) == (9, 4, totals("64,714"))
   }
@@ -47,12 +47,12 @@ test "a bad file is refused, naming the culprit, and leaves the draft as it was"
       "The region “Gerais” is in pieces.",
     ),
   ] {
-    open_draft_file(tab, text)
+    open_draft(tab, text)
     expect tab.texts(role(:alert)) == ["theirs.csv wasn't opened. {reason}"]
     expect tab.address() == address
   }
 
-  open_draft_file(tab, "town,region\n")
+  open_draft(tab, "town,region\n")
   expect tab.has_text(role(:alert), "Umburana, Buriti Fundo and 115 more.")
 
   // None of that was a step.
@@ -65,7 +65,7 @@ test "a bad file is refused, naming the culprit, and leaves the draft as it was"
 test "Undo brings back the draft that a file replaced" {
   tab = open_official_draft()
   address = tab.address()
-  open_draft_file(tab, downloaded_lines(tab).join("\n").replace(",Chapada", ",Agreste"))
+  open_draft(tab, downloaded_lines(tab).join("\n").replace(",Chapada", ",Agreste"))
   expect draft_summary(tab) == (9, 4, totals("64,714"))
   tab.click("Undo")
   expect tab.address() == address and draft_summary(tab) == (10, 5, totals("69,799"))
@@ -80,7 +80,7 @@ fn largest_draft(letter: Str) -> Text {
 test "the largest draft comes back from its link, and has every row in the scorecard" {
   set_time_limit(2m)
   tab = open_tab("/")
-  open_draft_file(tab, largest_draft("🏥"))
+  open_draft(tab, largest_draft("🏥"))
   regions = drawn_regions(tab)
   tab.reload()
   expect drawn_regions(tab) == regions and Set.of(regions).size == 125
@@ -92,7 +92,7 @@ test "the largest draft comes back from its link, and has every row in the score
 test "the longest names fit a phone, a tablet and a laptop" {
   set_time_limit(2m)
   tab = open_tab("/?town=Umburana&sheet=bypasses")
-  open_draft_file(tab, largest_draft("W"))
+  open_draft(tab, largest_draft("W"))
   tab.click(css(".move:first-of-type"))
   for width in [340, 900, 1280] {
     tab.resize(width, 720)

@@ -1,5 +1,5 @@
 import test_tabs { css, open_tab, role, wait }
-import ./helpers {
+import ./helpers/page {
   attributes, click_town, draft_summary, drawn_regions, open_official_draft, open_small_year,
   totals,
 }

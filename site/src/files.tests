@@ -1,6 +1,6 @@
 import test_tabs { BrowserTab, css, open_tab, role, wait }
 import ./app
-import ./helpers { draft_summary, header, open_file, totals }
+import ./helpers/page { draft_summary, header, open_counts, totals }
 
 with test_tabs
 
@@ -10,7 +10,7 @@ const two_years =
 test "a file's years replace the made-up ones, until those are asked for again" {
   tab = open_tab("/?year=2024")
   expect tab.value("Year") == "2024"
-  open_file(tab, "mine.csv", two_years)
+  open_counts(tab, "mine.csv", two_years)
   expect tab.has_text(css("hgroup"), "The counts are from mine.csv.")
     and tab.count(css("dialog")) == 0
   expect tab.texts(css("option")) == ["2018", "2019"] and tab.value("Year") == "2019"
@@ -24,12 +24,12 @@ test "a file's years replace the made-up ones, until those are asked for again" 
 
 test "a bad file is explained, and leaves the counts alone" {
   tab = open_tab("/")
-  open_file(tab, "mine.csv", two_years)
-  open_file(tab, "bad.csv", header + "2020,Umburana,Umburana,oncology,urgent,5")
+  open_counts(tab, "mine.csv", two_years)
+  open_counts(tab, "bad.csv", header + "2020,Umburana,Umburana,oncology,urgent,5")
   expect tab.texts(css(".alert")) == [
     "bad.csv wasn't opened. Line 2: the hospital “Umburana” should be a town whose hospital offers oncology.",
   ]
-  open_file(tab, "latin.csv", [0xe7, 0xe1])
+  open_counts(tab, "latin.csv", [0xe7, 0xe1])
   expect tab.has_text(css(".alert"), "isn't UTF-8")
   tab.click("Close")
   expect tab.has_text(css("hgroup"), "mine.csv") and tab.value("Year") == "2019"
@@ -43,7 +43,7 @@ test "a downloaded year opens again, and gives the same regions" {
   tab.click("Open counts")
   tab.click("Download 2023")
   download = tab.downloads()[0]
-  open_file(tab, download.name, download.body)
+  open_counts(tab, download.name, download.body)
   expect tab.has_text(css("hgroup"), "admissions-2023.csv")
   expect tab.texts(css(".specialty small")) == regions
 }
@@ -52,7 +52,7 @@ test "a long file name doesn't push the reason for refusing it off a phone's scr
   tab = open_tab("/")
   tab.resize(390, 800)
   name = "internacoes_por_municipio_de_residencia_e_atendimento_2019_2026.csv"
-  open_file(tab, name, header + "2019,Umburana,Umburana,oncology,urgent,5")
+  open_counts(tab, name, header + "2019,Umburana,Umburana,oncology,urgent,5")
   expect tab.has_text(css(".alert"), name) and not tab.overflows_horizontally(css("dialog"))
 }
 
@@ -65,7 +65,7 @@ test "whatever a file puts on the page fits a phone" {
   )
   tab = open_tab("/")
   tab.resize(340, 720)
-  open_file(tab, name, text)
+  open_counts(tab, name, text)
   expect tab.has_text(css("body"), "w".repeat(60))
   expect not tab.overflows_horizontally(css("html"))
   expect tab.count(css("dialog")) == 0 or not tab.overflows_horizontally(css("dialog"))
@@ -86,7 +86,7 @@ fn crossing(tab: BrowserTab) -> Text { tab.texts(css(".panel h2"))[0].cut(' ').0
 test "a link to opened counts says that it shows the made-up ones, until the file is opened" {
   set_time_limit(2m)
   tab = open_tab("/")
-  open_file(tab, "mine.csv", header + my_counts)
+  open_counts(tab, "mine.csv", header + my_counts)
   tab.type("Year", "2018")
   expect crossing(tab) == "30%" and tab.count(role(:alert)) == 0
   colleague = open_tab(tab.address(), browser: "theirs")
@@ -96,7 +96,7 @@ test "a link to opened counts says that it shows the made-up ones, until the fil
     expect has_notice(tab) and crossing(tab) == "21%" and tab.value("Year") == "2026"
   }
 
-  open_file(tab, "mine.csv", header + my_counts)
+  open_counts(tab, "mine.csv", header + my_counts)
   expect tab.count(role(:alert)) == 0 and crossing(tab) == "30%" and tab.value("Year") == "2018"
   tab.click("Open counts")
   tab.click("Use the made-up counts")
@@ -107,7 +107,7 @@ test "a link to opened counts says that it shows the made-up ones, until the fil
 test "the link's draft and choices still apply, and outlast the notice" {
   set_time_limit(2m)
   tab = open_tab("/?scheme=official")
-  open_file(tab, "mine.csv", header + my_counts)
+  open_counts(tab, "mine.csv", header + my_counts)
   tab.click("Start a draft")
   tab.reload()
   expect has_notice(tab) and draft_summary(tab) == (10, 5, totals("69,799"))
@@ -140,11 +140,11 @@ test "whatever is done, no view of opened counts turns into the made-up ones una
   for step in steps {
     match step {
       :open => {
-        open_file(tab, "secret.csv", header + my_counts)
+        open_counts(tab, "secret.csv", header + my_counts)
         counts = :opened
       }
       :open_bad => {
-        open_file(tab, "secret.csv", header)
+        open_counts(tab, "secret.csv", header)
         tab.click("Close")
       }
       :use_made_up => if counts == :opened {
@@ -175,7 +175,7 @@ test "whatever is done, no view of opened counts turns into the made-up ones una
 test "an address that Back returns to while counts are open says so too" {
   tab = open_tab("/")
   tab.visit("/#draft=xyz")
-  open_file(tab, "mine.csv", header + my_counts)
+  open_counts(tab, "mine.csv", header + my_counts)
   tab.back()
   wait(1s)
   expect tab.has_text(css("hgroup"), "mine.csv")

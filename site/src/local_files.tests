@@ -1,7 +1,7 @@
 // What's alike in both dialogs that open a file and in all four downloads, and what differs.
 import test_tabs { BrowserTab, TestFile, css, open_tab, role }
-import ./helpers {
-  drawn_regions, header, open_draft_file, open_file, open_official_draft, save_name,
+import ./helpers/page {
+  drawn_regions, header, open_draft, open_file, open_official_draft, save_name,
 }
 
 with test_tabs
@@ -35,20 +35,18 @@ test "a file of 20 MB is read, and one byte more is refused unread" {
   )
 
   tab = open_tab("/")
-  tab.click(dialog)
   for (size, reason) in [
     (20_000_001, "The file is larger than 20 MB."),
     (20_000_000, "The first line has to name just these columns: {columns}."),
   ] {
-    open_file(tab, "a.csv", "a".repeat(size))
+    open_file(tab, dialog, "a.csv", "a".repeat(size))
     expect tab.texts(role(:alert)) == ["a.csv wasn't opened. {reason}"]
   }
 }
 
 test "a file that isn't UTF-8 is refused in either dialog" {
   tab = open_tab("/")
-  tab.click(each("Open counts", "Open a draft"))
-  open_file(tab, "a.csv", [0xe7, 0xe1])
+  open_file(tab, each("Open counts", "Open a draft"), "a.csv", [0xe7, 0xe1])
   expect tab.texts(role(:alert))
     == ["a.csv wasn't opened. The file isn't UTF-8 text. In a spreadsheet, save it as “CSV UTF-8”."]
 }
@@ -82,7 +80,7 @@ test "every download begins with a byte-order mark, and no name in one can run a
   expect files[..3].all(file => has_cell(file, "'=Sul") and not has_cell(file, "=Sul"))
 
   tab = open_tab("/")
-  open_draft_file(tab, files[0].body.utf8_lossy())
+  open_draft(tab, files[0].body.utf8_lossy())
   expect drawn_regions(tab).count(region => region == "=Sul") == 12
 }
 

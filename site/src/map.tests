@@ -1,7 +1,8 @@
 import test_tabs { BrowserTab, css, open_tab, role, wait }
 import ./app
 import ./drawing/arcs { Arc }
-import ./helpers { attributes, number_of, open_small_year, region_of, town_drawn_at }
+import ./helpers/page { attributes, open_small_year, region_of }
+import ./helpers/places { number_of, town_drawn_at }
 import ./made_up/plane { Point }
 import ./made_up/state { towns }
 import ./rules/flows { Flow }

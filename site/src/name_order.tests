@@ -1,7 +1,7 @@
 // Some lists of names are alphabetical, and others are in the order of their characters' codes.
 import test_tabs { TestFile, css, role }
 import ./app
-import ./helpers { click_town, open_official_draft, save_name }
+import ./helpers/page { click_town, open_official_draft, save_name }
 
 with test_tabs
 

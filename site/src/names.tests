@@ -1,8 +1,9 @@
 import json
 import test_tabs { css, open_tab, role }
 import ./app
-import ./helpers {
-  draft_summary, drawn_regions, open_draft_file, open_official_draft, save_name, signed, totals,
+import ./helpers/links { signed }
+import ./helpers/page {
+  draft_summary, drawn_regions, open_draft, open_official_draft, save_name, totals,
 }
 
 with test_tabs
@@ -20,17 +21,17 @@ test "a stray space or a character that shows nothing doesn't split a file's reg
     "Lito\u{ad}ral Sul",
     "Litoral Sul\u{200b}",
   ] {
-    open_draft_file(tab, file.replace(row, "Ilha Serena,{name}"))
+    open_draft(tab, file.replace(row, "Ilha Serena,{name}"))
     expect tab.count(css("dialog")) == 0 and draft_summary(tab) == (10, 5, totals("69,799"))
   }
 
-  open_draft_file(tab, file.replace(row, "Ilha Serena,\u{200b}"))
+  open_draft(tab, file.replace(row, "Ilha Serena,\u{200b}"))
   expect tab.has_text(
     role(:alert),
     "the region of Ilha Serena has a bad name. A region's name can't be empty.",
   )
   for name in ["litoral sul", "litoral  sul"] {
-    open_draft_file(tab, file.replace(row, "Ilha Serena,{name}"))
+    open_draft(tab, file.replace(row, "Ilha Serena,{name}"))
     expect tab.texts(role(:alert)) == [
       "theirs.csv wasn't opened. The names “Litoral Sul” and “litoral sul” differ only in their capitals.",
     ]

@@ -1,7 +1,8 @@
 import test_tabs { css, wait }
 import ./app
 import ./drawing/shapes { town_shapes }
-import ./helpers { attributes, open_small_year, towns_in }
+import ./helpers/page { attributes, open_small_year }
+import ./helpers/places { towns_in }
 import ./made_up/official { OfficialRegion, assigned }
 
 with test_tabs

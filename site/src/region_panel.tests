@@ -1,7 +1,8 @@
 import test_tabs { css, open_tab }
 import ./app
 import ./drawing/shapes { outline }
-import ./helpers { attributes, click_town, open_small_year, towns_in }
+import ./helpers/page { attributes, click_town, open_small_year }
+import ./helpers/places { towns_in }
 import ./made_up/official { OfficialRegion, assigned }
 import ./made_up/state { towns }
 

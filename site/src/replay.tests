@@ -1,6 +1,6 @@
 import test_tabs { BrowserTab, css, wait }
 import ./app
-import ./helpers { click_town, open_small_year, region_of }
+import ./helpers/page { click_town, open_small_year, region_of }
 
 with test_tabs
 

@@ -1,6 +1,6 @@
 import test_tabs { BrowserTab, css, open_tab }
 import ./app
-import ./helpers { open_small_year }
+import ./helpers/page { open_small_year }
 
 with test_tabs
 

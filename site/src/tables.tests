@@ -1,6 +1,7 @@
 import test_tabs { BrowserTab, css, open_tab, wait }
 import ./app
-import ./helpers { attributes, header, open_file, open_official_draft, open_small_year, towns_in }
+import ./helpers/page { attributes, header, open_counts, open_official_draft, open_small_year }
+import ./helpers/places { towns_in }
 import ./made_up/state { towns }
 
 with test_tabs
@@ -78,7 +79,7 @@ test "a row of the traveled regions leads to the traveled map" {
 test "the state's table of bypasses reaches the first town and the last, with a row for each specialty" {
   (first, last) = (towns[0].name, towns[towns.size - 1].name)
   tab = open_tab("/?sheet=bypasses")
-  open_file(
+  open_counts(
     tab,
     "ends.csv",
     header + """

@@ -1,3 +1,4 @@
+import ./helpers/small_maps { towns_called }
 import ./rules/care { Care }
 import ./rules/counts { Count }
 import ./rules/flows { Percent }
@@ -7,7 +8,7 @@ import ./rules/regions { describe }
 import ./rules/study { Study }
 
 const names: List<Text> = ["A", "B", "C", "D", "E", "F"]
-const places = names.map(name => Town { name, x: 0, y: 0, population: 1, offers: [:general] })
+const places = towns_called(names)
 
 // Returns each merge, with the regions as they stood before it.
 fn replay(

@@ -1,5 +1,5 @@
 import ../atlas { Comparison }
-import ../helpers { number_of, town_drawn_at }
+import ../helpers/places { number_of, town_drawn_at }
 import ../made_up/admissions
 import ../made_up/state { borders }
 import ../rules/draft { Draft, name_from }
@@ -12,12 +12,12 @@ import ./marks { hospital_areas, hospital_radii }
 
 test "whichever town is pinned, labels keep off it and each other, and the official ones all stay" {
   study = Study(towns, admissions.counts_in(2026), Care { specialty: :obstetrics })
-  both = Comparison(2026, 85, study, atlas.merge(study, Goal { target: 85, most_towns: 10 }))
+  comparison = Comparison(2026, 85, study, atlas.merge(study, Goal { target: 85, most_towns: 10 }))
   hospitals = hospital_areas(hospital_radii(study, 1.0))
   size = each(0.5, 1.0, 1.4)
   for town in 0..towns.size {
     pin = Pin { town, is_name_under: size < 0.55 }
-    for division in [both.traveled, both.official] {
+    for division in [comparison.traveled, comparison.official] {
       labels = labels_among(division, hospitals, pin, size)
       is_named = towns_named_by(labels, division.scheme).has(town)
       for i, label in labels {
@@ -44,9 +44,9 @@ test "when the label that was to name the pinned town finds no place, the others
 
 test "a label that covers nothing gets its first choice" {
   study = Study(towns, admissions.counts_in(2026), Care {})
-  both = Comparison(2026, 70, study, atlas.merge(study, Goal { target: 70, most_towns: 125 }))
-  expect labels_among(both.official, [], none, 1.0)
-    == bookings_for(both.official, 1.0)
+  comparison = Comparison(2026, 70, study, atlas.merge(study, Goal { target: 70, most_towns: 125 }))
+  expect labels_among(comparison.official, [], none, 1.0)
+    == bookings_for(comparison.official, 1.0)
       .map(it => Label { region: it.region, spot: it.first_choice })
 }
 
@@ -89,13 +89,13 @@ test "on any map, at any size, a label's middle is on its own land or nearest to
   set_time_limit(3m)
   study = Study(towns, admissions.counts_in(2026), care)
   merging = atlas.merge(study, Goal { target, most_towns: limit + 1 })
-  both = Comparison(2026, target, study, merging)
+  comparison = Comparison(2026, target, study, merging)
   replayed = merging.after(min(step, merging.merges.size))
   names = merging.outcome.region_of.map(region => name_from("{"n".repeat(letters)}{region}"))
   hospitals = hospital_areas(hospital_radii(study, 1.0))
   for division in [
-    both.traveled,
-    both.official,
+    comparison.traveled,
+    comparison.official,
     atlas.as_traveled(replayed, study, target),
     atlas.as_drafted(Draft(borders, names), study, target),
   ] {

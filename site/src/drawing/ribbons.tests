@@ -6,9 +6,9 @@ import ../rules/study { Study }
 
 test "the ribbons fill each region's block exactly, on both sides" {
   study = Study(towns, admissions.counts_in(2026), Care {})
-  both =
+  comparison =
     Comparison(2026, 70, study, atlas.merge(study, Goal { target: 70, most_towns: each(10, 125) }))
-  chart = chart_of(both.official.regions, both.traveled.regions)
+  chart = chart_of(comparison.official.regions, comparison.traveled.regions)
   for block in chart.left {
     ribbons = chart.ribbons.filter(ribbon => ribbon.from.id == block.region.id)
     expect fills(block, ribbons.map(ribbon => (ribbon.left_top, ribbon.towns)))

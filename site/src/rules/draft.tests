@@ -1,7 +1,6 @@
-import ../helpers { named }
+import ../helpers/small_maps { in_a_row, named }
 
-// Four towns in a row.
-const row: List<Border> = [Border { a: 0, b: 1 }, Border { a: 1, b: 2 }, Border { a: 2, b: 3 }]
+const row = in_a_row(4)
 
 test "towns with the same name are one region" {
   draft = Draft(row, named(["West", "West", "West", "East"]))

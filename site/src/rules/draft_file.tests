@@ -1,10 +1,7 @@
-import ../helpers { named }
+import ../helpers/small_maps { in_a_row, named, towns_called }
 
-// Three towns in a row.
-const towns: List<Town> =
-  ["São José", "Poço, Fundo", "Aldeia"].map(name => Town { name, x: 0, y: 0, population: 1 })
-
-const row: List<Border> = [Border { a: 0, b: 1 }, Border { a: 1, b: 2 }]
+const towns = towns_called(["São José", "Poço, Fundo", "Aldeia"])
+const row = in_a_row(3)
 
 fn problem_with(text: Str) -> Text {
   _ = read_draft(towns, row, text) catch problem { return problem.message }

@@ -1,8 +1,8 @@
-import ../helpers { named, signed }
+import ../helpers/links { signed }
+import ../helpers/small_maps { in_a_row, named }
 import ./draft { name_from }
 
-// Three towns in a row.
-const row: List<Border> = [Border { a: 0, b: 1 }, Border { a: 1, b: 2 }]
+const row = in_a_row(3)
 
 test "a draft comes back from its link, whatever its names" (west: Text, east: Text) {
   draft = Draft(row, [name_from(west), name_from(east), name_from(east)]) catch _ { return }

@@ -1,3 +1,5 @@
+import ../helpers/flood_fill { are_connected }
+import ../helpers/small_maps { lettered }
 import ./partition { Border }
 
 // 0 1 2
@@ -11,10 +13,7 @@ fn places(populations: [Int]) -> List<Town> {
 
 const towns = places([10, 10, 10, 10, 10, 10])
 
-// Each town's region is a letter.
-fn drawn(letters: Str) -> Draft {
-  Draft(grid, List.filled_by(6, town => name_from(letters[town..town + 1])))
-}
+fn drawn(letters: Str) -> Draft { Draft(grid, lettered(letters)) }
 
 fn after(letters: Str, change: Edit) -> Text {
   edited(drawn(letters), towns, change).names.join("")
@@ -63,7 +62,8 @@ type Place = Size where it < 6
 type Kind = move | split | join | rename
 type Letter = a | b | c | d
 
-// The ticket's rules, on a list of letters. It returns none for a refusal.
+// The rules for an edit as README.md gives them, on a list of letters. It returns none for a
+// refusal.
 fn modeled(before: [Text], kind: Kind, town: Size, to: Size, typed: Str) -> List<Text>? {
   moves = List.filled_by(6, it => if kind is :move | :split {
     it == town
@@ -76,20 +76,7 @@ fn modeled(before: [Text], kind: Kind, town: Size, to: Size, typed: Str) -> List
   if kind is :split | :rename and is_in_use { return none }
   if kind is :move | :join and name == before[town] { return none }
   letters = List.filled_by(6, it => if moves[it] { copy name } else { copy before[it] })
-  for start, letter in letters {
-    var reached: List<Size> = [start]
-    for _ in letters {
-      for Border { a, b } in grid {
-        if letters[a] != letters[b] { continue }
-        if reached.has(a) { reached.push_unique(b) }
-        if reached.has(b) { reached.push_unique(a) }
-      }
-    }
-
-    if reached.size != letters.count(other => other == letter) { return none }
-  }
-
-  letters
+  if are_connected(grid, letters) { letters } else { none }
 }
 
 test "any run of edits is taken or refused just as a plain model has it" (

@@ -1,8 +1,6 @@
-import ../helpers { named }
-import ./partition { Border }
+import ../helpers/small_maps { in_a_row, named }
 
-// Four towns in a row.
-const row: List<Border> = [Border { a: 0, b: 1 }, Border { a: 1, b: 2 }, Border { a: 2, b: 3 }]
+const row = in_a_row(4)
 
 fn trip(home: Size, hospital: Size, admissions: Size) -> Count {
   Count { home, hospital, specialty: :general, urgency: :urgent, admissions }

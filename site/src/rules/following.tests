@@ -1,19 +1,10 @@
-import ../helpers { named }
+import ../helpers/small_maps { in_a_row, named, towns_called }
 import ./care { Care }
 import ./counts { Count }
 import ./draft { name_from }
-import ./partition { Border }
 
-// Five towns in a row.
-const row: List<Border> = List.filled_by(4, a => Border { a, b: a + 1 })
-
-const towns: List<Town> = ["Sul", "Barra", "Água", "Alto", "Norte"].map(name => Town {
-  name,
-  x: 0,
-  y: 0,
-  population: 1,
-  offers: [:general],
-})
+const row = in_a_row(5)
+const towns = towns_called(["Sul", "Barra", "Água", "Alto", "Norte"])
 
 // Each town's residents are all treated in the town that `hospitals` has for it.
 fn followed(names: [Text], hospitals: [Size]) -> Followed {

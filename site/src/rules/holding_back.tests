@@ -1,23 +1,15 @@
-import ./draft { name_from }
+import ../helpers/flood_fill { are_connected }
+import ../helpers/small_maps { lettered }
 
 // 0 1 2  3
 // 4 5 6  7
 // 8 9 10 11
-const grid: List<Border> = List
-  .filled_by(12, a => Size(a))
-  .flat_map(
-    a => [Border { a, b: a + 1 }].filter(_ => a % 4 < 3)
-      + [Border { a, b: a + 4 }].filter(_ => a < 8)
-  )
-
-// Each town's region is a letter, with a space between the grid's rows.
-fn named(rows: Str) -> List<Name> {
-  letters = rows.replace(" ", "")
-  List.filled_by(12, town => name_from(letters[town..town + 1]))
-}
+const grid: List<Border> = town_numbers(12).flat_map(
+  a => [Border { a, b: a + 1 }].filter(_ => a % 4 < 3) + [Border { a, b: a + 4 }].filter(_ => a < 8)
+)
 
 fn after(before: Str, wanted: Str) -> Text {
-  move_until_stuck(Draft(grid, named(before)), named(wanted)).names
+  move_until_stuck(Draft(grid, lettered(before)), lettered(wanted)).names
     .chunks(4)
     .map(row => row.join(""))
     .join(" ")
@@ -56,44 +48,27 @@ test "a region that all of its towns leave goes on with its largest group of new
   expect after("AAAA ABAA AAAA", "BAAB AAAB AAAA") == "AAAB AAAB AAAA"
 }
 
-fn is_connected(names: [Name]) -> Bool {
-  for start, name in names {
-    var reached: List<Size> = [start]
-    for _ in names {
-      for Border { a, b } in grid {
-        if names[a] != names[b] { continue }
-        if reached.has(a) { reached.push_unique(b) }
-        if reached.has(b) { reached.push_unique(a) }
-      }
-    }
-
-    if reached.size != names.count(other => other == name) { return false }
-  }
-
-  true
-}
-
 type Place = Size where it < 12
 
 test "whatever is wanted, regions stay connected, and no one or two held-back towns could move" (
   wishes: List<(Place, Place)>,
 ) {
-  before = named(each("AABB AABB CCDD", "AAAA BBBA CCCA", "ABBC AABC DAAC"))
+  before = lettered(each("AABB AABB CCDD", "AAAA BBBA CCCA", "ABBC AABC DAAC"))
   var wanted = copy before
   for (town, to) in wishes { wanted[town] = before[to] }
   draft = Draft(grid, before)
   names = move_until_stuck(draft, wanted).names
-  expect is_connected(names) and (names == wanted) == is_connected(wanted)
+  expect are_connected(grid, names) and (names == wanted) == are_connected(grid, wanted)
   for town, name in names {
     if name == wanted[town] { continue }
     expect name == before[town]
     for partner in 0..=town {
       var moved = copy names
       (moved[town], moved[partner]) = (copy wanted[town], copy wanted[partner])
-      expect not is_connected(moved)
+      expect not are_connected(grid, moved)
     }
   }
 
-  waiting = List.filled_by(12, town => Size(town)).filter(town => before[town] != wanted[town])
-  expect is_connected(names_if_moved(draft, wanted, guess_group(draft, wanted, waiting)))
+  waiting = town_numbers(12).filter(town => before[town] != wanted[town])
+  expect are_connected(grid, names_if_moved(draft, wanted, guess_group(draft, wanted, waiting)))
 }

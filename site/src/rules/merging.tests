@@ -1,6 +1,4 @@
-fn in_a_row(town_count: Size) -> List<Border> {
-  List.filled_by(town_count - 1, town => Border { a: town, b: town + 1 })
-}
+import ../helpers/small_maps { in_a_row }
 
 fn flows_of(rows: [(Size, Size, Size)]) -> List<Flow> {
   rows.map(((home, hospital, count)) => Flow { home, hospital, admissions: count })

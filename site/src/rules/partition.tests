@@ -1,5 +1,6 @@
-// Four towns in a row.
-const row: List<Border> = [Border { a: 0, b: 1 }, Border { a: 1, b: 2 }, Border { a: 2, b: 3 }]
+import ../helpers/small_maps { in_a_row }
+
+const row = in_a_row(4)
 
 test "every town starts alone" { expect Partition(4, row).regions() == [0, 1, 2, 3] }
 

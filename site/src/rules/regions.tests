@@ -1,6 +1,6 @@
+import ../helpers/small_maps { in_a_row }
 import ./care { Care }
 import ./counts { Count }
-import ./partition { Border }
 
 const towns: List<Town> = [
   Town { name: "West", x: 0, y: 0, population: 100, offers: [:general] },
@@ -16,7 +16,7 @@ const year: List<Count> = [
 ]
 
 fn two_regions(care: Care) -> Regions {
-  var partition = Partition(3, [Border { a: 0, b: 1 }, Border { a: 1, b: 2 }])
+  var partition = Partition(3, in_a_row(3))
   partition.join(0, 1)
   describe(partition, towns, towns.map(town => town.name), Study(towns, year, care), 70)
 }
@@ -69,7 +69,7 @@ test "a region is named for the town that treats the most, counting everyone who
     admissions,
   })
 
-  var partition = Partition(3, [Border { a: 0, b: 1 }])
+  var partition = Partition(3, in_a_row(2))
   partition.join(0, 1)
   regions =
     describe(partition, towns, towns.map(town => town.name), Study(towns, visits, Care {}), 70)

@@ -1,15 +1,14 @@
 // However a name is spaced, and whatever is hidden in it, it's the name that a reader sees.
 import json
-import ../helpers { named, signed }
+import ../helpers/links { signed }
+import ../helpers/small_maps { in_a_row, named, towns_called }
 import ./draft { Draft }
 import ./draft_file { read_draft }
 import ./draft_link { read_link }
 import ./editing { edited }
-import ./partition { Border }
-import ./town { Town }
 
-const towns: List<Town> = ["West", "East"].map(name => Town { name, x: 0, y: 0, population: 1 })
-const pair: List<Border> = [Border { a: 0, b: 1 }]
+const towns = towns_called(["West", "East"])
+const pair = in_a_row(2)
 
 table Gap     | text: Str {
   space       | " "

@@ -1,7 +1,8 @@
 import test_tabs { BrowserTab, css, open_tab, wait }
 import text_search
-import ../helpers {
-  draft_summary, drawn_regions, header, open_file, open_official_draft, save_name, standing, totals,
+import ../helpers/page {
+  draft_summary, drawn_regions, header, open_counts, open_official_draft, save_name, standing,
+  totals,
 }
 
 with test_tabs
@@ -32,7 +33,7 @@ fn follow(tab: BrowserTab) -> List<Text> {
 // Opens counts of urgent admissions in general medicine, each as a home, a hospital and a number.
 fn open_trips(tab: BrowserTab, trips: [(Text, Text, Int)]) {
   rows = trips.map(((home, hospital, count)) => "2026,{home},{hospital},general,urgent,{count}\n")
-  open_file(tab, "trips.csv", header + rows.join(""))
+  open_counts(tab, "trips.csv", header + rows.join(""))
 }
 
 fn open_traveled_draft() -> BrowserTab {
@@ -128,7 +129,7 @@ test "towns follow the chosen care" {
   tab = open_official_draft()
   rows =
     "2026,Jacitinã,Santa Iolanda,oncology,elective,50\n2026,Jacitinã,Pedra Sonora,general,urgent,60"
-  open_file(tab, "care.csv", header + rows)
+  open_counts(tab, "care.csv", header + rows)
   tab.click(care)
   expect follow(tab)
     == if region == "Chapada" { [] } else { ["Jacitinã, from Chapada to {region}"] }

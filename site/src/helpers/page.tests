@@ -1,11 +1,6 @@
-import codec
-import crc
+// Drives the page, and reads back what it shows.
 import test_tabs { BrowserTab, css, open_tab }
-import ./drawing/shapes { town_shapes }
-import ./made_up/official { OfficialRegion, assigned }
-import ./made_up/plane { Point }
-import ./made_up/state { towns }
-import ./rules/draft { Name, name_from }
+import ../made_up/state { towns }
 
 pub const header = "year,home,hospital,specialty,urgency,admissions\n"
 
@@ -13,11 +8,18 @@ pub fn region_of(tab: BrowserTab, town: Str) -> Text? {
   tab.attribute(css(`.map.traveled [data-town="` + town + `"]`), "data-region")
 }
 
-pub fn open_file(tab: BrowserTab, name: Str, bytes: [u8]) {
-  if not tab.is_visible("Choose a CSV file") { tab.click("Open counts") }
+// `dialog` is the button that opens it. It may still be open, after a file that was refused.
+pub fn open_file(tab: BrowserTab, dialog: Str, name: Str, bytes: [u8]) {
+  if not tab.is_visible("Choose a CSV file") { tab.click(dialog) }
   tab.add_file(name, "text/csv", bytes)
   tab.drop_files(css(".drop-zone"), [name])
 }
+
+pub fn open_counts(tab: BrowserTab, name: Str, bytes: [u8]) {
+  open_file(tab, "Open counts", name, bytes)
+}
+
+pub fn open_draft(tab: BrowserTab, text: Str) { open_file(tab, "Open a draft", "theirs.csv", text) }
 
 // A year that's small enough to work out by hand. Porto Araçá and its neighbor Ibinhama are in the
 // official region Metropolitana. Santa Iolanda is in Agreste, and its neighbor Jacitinã is in
@@ -37,7 +39,7 @@ const small_year = """
 
 pub fn open_small_year(address: Str = "/") -> BrowserTab {
   tab = open_tab(address)
-  open_file(tab, "small.csv", header + small_year)
+  open_counts(tab, "small.csv", header + small_year)
   tab
 }
 
@@ -52,14 +54,6 @@ pub fn attributes(tab: BrowserTab, selector: Str, name: Str) -> List<Text> {
 }
 
 pub fn click_town(tab: BrowserTab, town: Str) { tab.click(css(`.map [data-town="` + town + `"]`)) }
-
-pub fn towns_in(region: OfficialRegion) -> List<Int> {
-  List.filled_by(assigned.size, town => town).filter(town => assigned[town] == region)
-}
-
-pub fn number_of(name: Str) -> Size {
-  towns.find_where(town => town.name == name) else panic("no town has that name")
-}
 
 // Opens the page with a fresh draft of the official map. `choices` go on the end of its query.
 pub fn open_official_draft(choices: Str = "") -> BrowserTab {
@@ -99,43 +93,3 @@ pub fn save_name(tab: BrowserTab, name: Str) {
   tab.type("Name", name)
   tab.click("Save")
 }
-
-pub fn open_draft_file(tab: BrowserTab, text: Str) {
-  if not tab.is_visible("Choose a CSV file") { tab.click("Open a draft") }
-  tab.add_file("theirs.csv", "text/csv", text)
-  tab.drop_files(css(".drop-zone"), ["theirs.csv"])
-}
-
-// Each town's corners, read back from the path that the page draws.
-const drawn_towns: List<List<Point>> = town_shapes.map(path => {
-  numbers = path[1..path.size - 1].words().list().map(it => it.to_float() else panic("a number"))
-  List.filled_by(numbers.size / 2, i => Point { x: numbers[2 * i], y: numbers[2 * i + 1] })
-})
-
-// The town that's drawn under a point, or off the coast the nearest one.
-pub fn town_drawn_at(point: Point) -> Size {
-  drawn_towns.find_where(corners => point.is_inside(corners))
-    else drawn_towns.find_min_by(corners => km_to_edge(point, corners))
-    else panic("there are towns")
-}
-
-// It tries ten points on each side, which is only a few kilometers long.
-fn km_to_edge(point: Point, corners: [Point]) -> F64 {
-  List
-      .filled_by(
-        10 * (corners.size - 1),
-        i => corners[i / 10].toward(corners[i / 10 + 1], F64(i % 10) / 10.0).distance(point),
-      )
-      .min()
-    else panic("a town has sides")
-}
-
-// The text of a draft's link that has this JSON in it, under the right checksum.
-pub fn signed(body: Str) -> Text {
-  var bytes = List<u8>()
-  bytes.put_be32(crc.crc32(0, body))
-  codec.base64_url(concat([bytes, body]))
-}
-
-// A literal can't be a Name, since the compiler can't tidy one to see that it's unchanged.
-pub fn named(typed: [Text]) -> List<Name> { typed.map(it => name_from(it)) }
