@@ -1,3 +1,4 @@
+// A draft's way out to a file or a link, and back.
 import test_tabs { BrowserTab, css, open_tab, role, wait }
 import ./app
 import ./helpers/page {

@@ -1,3 +1,5 @@
+// What a planner sees when a region's name is tidied or refused. The rule itself is tested in
+// rules/names.tests.
 import json
 import test_tabs { css, open_tab, role }
 import ./app

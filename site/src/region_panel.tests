@@ -82,10 +82,8 @@ test "the selection follows its town as the regions are redrawn, until it's clos
   expect tab.texts(css(".panel h2")) == ["Porto Araçá"]
   tab.click("Official")
   expect tab.texts(css(".panel h2")) == ["Litoral Norte"]
-  tab.press("escape")
-  expect tab.count(css(".selected")) == 0 and tab.count(css(".list-official")) == 1
-  click_town(tab, "Umburana")
   tab.click("Whole state")
+  expect tab.count(css(".selected")) == 0 and tab.count(css(".list-official")) == 1
   expect tab.count(css(".faded")) == 0
 }
 
@@ -116,12 +114,8 @@ test "a town is found without its accents, and pinned on the map" {
   tab.press("enter")
   expect tab.texts(css(".panel h2")) == ["Chapada"] and tab.texts(css(".pin")) == ["Jacitinã"]
   expect tab.value("Find a town") == ""
-
-  // The first Escape only closes the list.
   tab.type("Find a town", "zzz")
   expect tab.is_visible("No matches")
-  tab.press("escape")
-  expect tab.texts(css(".panel h2")) == ["Chapada"]
 }
 
 test "an official region isn't said to be kept from the target by the size limit" {

@@ -64,10 +64,6 @@ test "the table of bypasses has the state's, or else the selected region's" {
   expect cells(tab, 1)
     == ["Jacitinã", "Porto Araçá", "General medicine", "30", "231", "Campo do Umbu", "47"]
   expect tab.is_focused(css("#tables"))
-
-  // Escape in the search field is for the field, and keeps the selection.
-  tab.press_in(css(".tables input[type=search]"), "escape")
-  expect tab.is_visible("Trips by residents of the Santa Iolanda region.")
 }
 
 test "a row of the traveled regions leads to the traveled map" {

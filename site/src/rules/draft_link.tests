@@ -26,11 +26,6 @@ test "the format stays as it is" {
   expect read_link(3, row, link)?.names == ["A", "A", "B"]
 }
 
-test "a link's names are tidied like any others" {
-  link = signed(`{"names":["A"," B"],"regions":[0,1,1]}`)
-  expect read_link(3, row, link)?.names == ["A", "B", "B"]
-}
-
 test "a right checksum doesn't let in a draft that breaks the rules" {
   body = each(
     `{"names":["A","B"],"regions":[0,1,0]}`,

@@ -1,14 +1,51 @@
-// However a name is spaced, and whatever is hidden in it, it's the name that a reader sees.
+// The rule for a region's name, whether it's typed, in a file or in a link. However it's spaced,
+// and whatever is hidden in it, it's the name that a reader sees. What the page says of a name is
+// tested in ../names.tests.
 import json
 import ../helpers/links { signed }
 import ../helpers/small_maps { in_a_row, named, towns_called }
-import ./draft { Draft }
+import ./draft { Draft, name_from }
 import ./draft_file { read_draft }
 import ./draft_link { read_link }
 import ./editing { edited }
 
 const towns = towns_called(["West", "East"])
 const pair = in_a_row(2)
+
+test "names have to differ by more than their capitals, and an accent is enough" {
+  expect Draft(in_a_row(4), named(["Sertão", "SERTÃO", "B", "B"])) fails :look_alike(
+    "Sertão",
+    "SERTÃO",
+  )
+  expect Draft(in_a_row(4), named(["Sertão", "Sertao", "B", "B"])).partition.regions().size == 3
+}
+
+test "a name is tidied, and has 1 to 40 characters" {
+  expect name_from(" \u{a0}São  João\t") == "São João" and name_from("x") == "x"
+  expect name_from(each("", " \u{a0}")) fails :empty_name
+  expect name_from(" {"ã".repeat(40)} ") == "ã".repeat(40)
+  expect name_from("a\u{303}".repeat(40)) == "ã".repeat(40)
+  expect name_from("a".repeat(41)) fails :long_name(_)
+}
+
+test "a name that's been accepted is accepted again as it is" (typed: Text) {
+  name = name_from(typed) catch _ { return }
+  expect name_from(name) == name
+}
+
+test "so is one with any of the first 70,000 characters in it" {
+  set_time_limit(2m)
+  for code in 0..70_000 {
+    letter = Char.of(code) else continue
+    name = name_from("{letter}a{letter} {letter}\u{303}{letter}")
+    expect name_from(name) == name
+  }
+}
+
+test "a link's names are tidied like any others" {
+  link = signed(`{"names":["A"," B"],"regions":[0,1,1]}`)
+  expect read_link(3, in_a_row(3), link)?.names == ["A", "B", "B"]
+}
 
 table Gap     | text: Str {
   space       | " "

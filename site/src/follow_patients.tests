@@ -1,9 +1,11 @@
 import test_tabs { BrowserTab, css, open_tab, wait }
 import text_search
-import ../helpers/page {
+import ./app
+import ./helpers/page {
   draft_summary, drawn_regions, header, open_counts, open_official_draft, save_name, standing,
   totals,
 }
+import ./made_up/state { towns }
 
 with test_tabs
 

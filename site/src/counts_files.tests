@@ -1,3 +1,4 @@
+// Opening a file of counts, and what a link then says of it.
 import test_tabs { BrowserTab, css, open_tab, role, wait }
 import ./app
 import ./helpers/page { draft_summary, header, open_counts, totals }
