@@ -1,115 +1,94 @@
 # Hospital Regions as Traveled
 
-A health planning dashboard for Alto Araçá, a made-up Brazilian state of 125 towns. It groups the towns by where their residents go for each kind of care, and compares those regions with the official ones. A planner can draft one map for all care from either. The counts are made-up yearly totals between towns, with no individual records.
+A state allocates hospital beds by official regions, but patients cross their boundaries every day. This page groups towns by where their residents go for each kind of care, and compares those regions with the official ones. A planner can then draft one map for all care.
 
-It's a web page with no server, written in Stet. Stet's pages are experimental, and this one has been tried only in Chromium.
+The state, Alto Araçá in Brazil, is made up, and so are its 125 towns. The counts are made-up yearly totals of admissions between towns, with no individual records.
+
+## Running it
+
+The page is written in Stet and has no server. Stet's pages are experimental, and this one has been tried only in Chromium.
 
     stet run --watch    # serves it at http://127.0.0.1:8080, and needs Node 22.15 or later
     stet prove          # proves the rules
-    stet test           # runs the tests, for which the page's need Chromium
+    stet test           # runs the tests, many of which need Chromium
 
-## Using it
+## An example
 
-- **Choose** a year, a specialty, a level of urgency, and the share of its own residents that each region should treat. The flows and the regions are redrawn. A size limit caps the towns in one region.
-- **Select a region** on the map, in a list or by finding a town, to see what it imports, what it sends away and which of its residents' trips pass a nearer hospital. Escape goes back to the whole state, unless it has a menu, a dialog or a tooltip to close. In "Find a town" it closes the list first, and goes back only while the field is empty. In any other text field, or in the choice of year, it keeps the selection.
-- **Compare** by switching maps, by overlaying one's lines on the other, or in the ribbons and tables below. The table of towns says what each hospital offers. The towns and their regions on each map can be downloaded, with whether each region meets the target.
-- **Replay the merging** to see which town joined which, and why.
-- **Draft one map** for all care, as below.
-- **Open counts** of your own for these towns, as a CSV file. Download a year to start from.
+1. Open the page. It shows all care in 2026, with the target that each region treat 70% of its own residents. The panel says that 21% of admissions cross an official boundary, and 13% a traveled one. All 7 traveled regions meet the target, but only 5 of the 10 official ones do.
+2. Click "Official", type "Umburana" in "Find a town", and press Enter. Its region, Chapada, treats 34% of its own. It sends away 10,906 admissions, and Agreste takes the most, 4,998.
+3. Click "Start a draft", and then "Join to Agreste". Agreste now has 25 towns, and treats 78% of its own.
+4. Click "Whole state". The draft has 9 regions, of which 5 meet the target. Its boundaries are crossed by 64,714 admissions, against 69,799 for the official ones.
+5. Click "Download draft". That saves draft.csv, which has a row for each town, such as `Umburana,Agreste`. "Open a draft" brings it back.
 
-The choices are kept in the address, so a view can be sent as a link. An opened file of counts isn't, nor is its name, and it lasts only until the page is reloaded. The address says just that counts were opened. It then loads with its choices and draft on the made-up counts, under a notice that says so. The notice stays, through changes of choice and reloads, until it's dismissed or counts are opened. After "Dismiss" or "Use the made-up counts", the address no longer gives it.
+You can also choose another year, specialty, urgency or target, or limit the towns in a region, and the flows and regions are redrawn. Select a region on the map or in a list to see what it imports, what it sends away and which trips pass a nearer hospital. Overlay one map's lines on the other, or replay the merging to see which town joined which, and why. Below the map are ribbons and tables that compare the regions, and say what each hospital offers.
 
-## Drafts
+## What is proved, and what is only tested
 
-- **"Start a draft"** copies the official or the finished traveled map, whichever is chosen, with its names, and replaces any earlier draft. It's turned off while the draft itself is shown. The year, care, target and counts change a draft's figures, and never its towns or names. The size limit doesn't apply. While the draft is shown, the overlay, overlaps and ribbons compare it with the official map.
-- **Edit it in a region's panel.** Move the selected town to a region that it borders, make it a new region, join its region to a neighbor, whose name stays, or rename its region. Each move first shows both regions' percentages before and after. A region whose last town leaves is gone.
-- **A town can't leave if its region would fall into pieces.** The page names the towns that would be cut off from the most populous piece. Every refusal says why, and changes nothing.
-- **"Follow the patients"** is offered while the draft is shown. It moves each town to the draft region whose hospitals together treat the most of its residents' admissions, in the chosen year, specialty and urgency. The target and the size limit play no part.
-  - Every town is judged by the draft as it stood before the click, so a second click may move more. Regions keep their names. One that's left with no town is gone, and one that gains a town as its last one leaves goes on.
-  - A town stays if its own region ties for the most, or if it has no admissions. A tie between others goes to the first name in alphabetical order, ignoring capitals and accents. Of names that differ only in an accent, the one without it is first.
-  - If all the moves together leave every region connected, all are made. Otherwise some towns are held back where they were, and never sent to a second choice. None of them could then move, alone or together with one other. A group of three or more that could move only together may still be held back.
-  - The page says how many towns moved, and lists them alphabetically with their old and new regions, until the next step or click. It counts those that were held back, and doesn't name them. The click is one step for Undo, or none if no town moves.
-- **Names** are tidied, whether they're typed, in a file or in a link that was saved earlier. Characters that show nothing are dropped, such as a zero-width space, a soft hyphen or the joiners in an emoji. Then each run of white space becomes one ordinary space, and the ends are trimmed. The result has 1 to 40 characters, and differs from the other names. An accented letter is one character, however it was typed.
-  - In a file or a link, towns whose names become the same are one region. A link whose names or regions are then refused is damaged.
-  - Letters of different alphabets still differ, however alike they look, so a Cyrillic "о" in place of a Latin "o" makes another name. So does leaving a space out altogether, as in "LitoralSul".
-- **"Undo"** takes back one step at a time, as far back as the page's loading. Starting a draft, opening one and pasting another draft's link are steps too.
-- **The whole state's panel** gives the share of admissions that cross the draft's boundaries, while the draft is shown.
-- **The scorecard** has each draft region's share for all specialties and for each one, in the chosen year and urgency, and the beds that its residents fill anywhere. Its two closing rows are the whole state's, and aren't marked. Their beds are rounded from the state's total, so the regions' may add up to a little more or less. It downloads with its marks.
-- **The draft is in the address,** after the `#`, so a link or a reload restores it. A damaged one gives a notice and no draft.
-- **It downloads as CSV,** with the columns `town,region`, and "Open a draft" reads that in any order. A file is refused whole, naming the culprit, for an unknown, missing or repeated town, a bad name or a region in pieces. Like a file of counts, it may have 20 MB.
+The proofs cover how towns are divided, the regions' admissions and marks, bypasses, the scorecard and what an edit may change. Each rule below that's proved says so, and then it holds for any towns, borders and counts. **Every other rule is only tested.** So are the made-up state and counts, the official map's assignment of towns, and the reading and writing of CSV. So are the whole state's percentages, the count of regions below the target, the overlaps, the ribbons, and a region's main hospital, population and official or traveled name.
 
-These must always hold:
+The proofs leave two gaps. They don't show that the page passes your choices to the calculations, or draws the answers rightly, so its tests compare it with a small year that was worked out by hand. And they hold whenever the code returns an answer, so they don't rule out a panic. Only the merging is proved to end.
 
-- However a draft was made, edited or opened, every town is in exactly one connected region, admissions sent equal admissions received, and just the regions that miss the target are marked.
-- No two of a draft's names differ only in their capitals, their kind or amount of spacing, or characters that show nothing.
-- No region's label has its middle on another region's land.
-- An edit moves only the towns that it names, a refusal changes nothing, and no draft alters the official or traveled figures.
-- A draft comes back from its link, its file or Undo with the same towns under the same names.
-- "Follow the patients" only ever moves a town to the region that treated the most of its residents. The towns that it lists are exactly those that changed region, and one Undo takes back the whole click.
-- After "Follow the patients", no one or two held-back towns could move and leave every region connected.
+## Rules that must always hold
 
-## Rules that the owner has settled
+- Every town is in exactly one connected region, and no region is empty or listed twice. This is proved for the official map, the traveled one, each step of the replay and any draft, however it was made.
+- On every map, admissions sent out equal admissions received, and none is lost or counted twice. This is proved.
+- A region is marked exactly when it misses the target, as one without admissions does. Its percentage is rounded down, so it reaches the target only if the region does. This is proved.
+- A trip is a bypass exactly when a hospital nearer to home, in any direction, offers its specialty. Nobody who's treated in their own town counts. This is proved.
+- No region's label has its middle on another region, or off the coast nearer to one, on any map at any size. The placing is proved. Finding whose land a point is on, and where the browser draws that middle, are only tested.
+- A draft's region has one name, and its towns are listed under it. No other region has that name, even with other capitals or spacing, or with characters that show nothing. This is proved, but which characters count as spacing or as nothing is only tested.
+- An edit changes just the towns that it names, and puts them under the chosen or typed name. A new region or name never takes in another region's towns, and a refusal changes nothing. This is proved.
+- No draft alters the official or the traveled map, or their figures. This is proved.
+- A draft comes back from its link, its file or Undo with the same towns under the same names. This is proved only for the link's text.
+- "Follow the patients" moves a town only to the region that treated the most of its residents, and more than its own did. It lists exactly the towns that changed region, once each, with their old and new regions. No one or two held-back towns could then move and leave every region connected. All that is proved. That one Undo takes back the whole click is only tested.
 
-- **A merge may pull a region below the target,** even if the size limit then keeps it there.
-- **A nearer hospital counts as passed in any direction.**
-- **A region without admissions is marked** as missing the target.
-- **A town may join a region that treats none of its patients.**
-- **Names that differ only in their capitals are the same name,** so "agreste" is refused beside "Agreste". Accents do count.
-- **The scorecard's beds follow the chosen urgency.**
-- **"Follow the patients" holds towns back and counts them,** and never refuses the whole click.
+## The other rules
 
-## The rules, and what's proved
+### Drawing the regions
 
-The rules below are proved for any towns, borders and counts. They share two gaps, which are only tested:
+- Towns are neighbors exactly when they share a side of at least 5 km. This is proved, but making the shapes and measuring a side are only tested.
+- Every town starts alone, and only a region that misses the target is made to join a neighbor. No region exceeds the size limit, and one is left below the target only if joining any neighbor would exceed it. Each step of the replay is that of the real merging, and the last is the traveled map. This is proved.
+- The region that sends the largest share of its patients to a neighbor joins first. A tie goes to the neighbor that sends it the most, and then to a fixed order. This, and the replay's shares and reasons, are tested against a slower, simpler version.
+- A town may join a region that treats none of its patients, so a sparse file gives odd shapes. A merge may pull a region below the target, even if the size limit then keeps it there. With no limit, a region misses the target only if the state has no admissions. The regions may not be the smallest that would meet it.
+- A label keeps off other labels, the pin and its town's name, and off a hospital's mark if there's room. It moves up to about 60 pixels each way to do so. It's left out if it finds no place, or if more populous regions have taken its usual ones.
 
-- **The page itself.** The proofs cover the calculations. They don't show that the page gives those the chosen year, care, target, size limit, draft and region, or that it draws their answers rightly.
-- **That there's an answer.** A proof holds whenever the code returns one, and doesn't rule out a panic. Only the merging is proved to end.
+### The figures
 
-### Proved
+- What a region keeps, sends and receives, in admissions and bed days, comes from the year's counts for the chosen specialty and urgency. All the maps are judged by the same counts and target. This is proved.
+- A region's bypasses are its residents', even those that stay inside it, and the state's are all of them. Each names the nearest hospital that offers the specialty, by a straight line to the nearest kilometer. This is proved.
+- A selected region's lists have just its own trips, with each row once and the largest first, and add up to the figures above them. This is proved, but not which partner or kind of care a trip is listed under. The panel shows only the five largest routes and the six largest bypasses.
+- Beds are admissions times a made-up average stay for each specialty, over 365 days.
+- A draft's scorecard has each region's share for all specialties and for each one, and the beds that its residents fill anywhere, to the nearest one. Both follow the chosen year and urgency. Its two closing rows give the whole state's share that stays in its region, and aren't marked. These figures and marks are proved. The state's beds are rounded from its own total, so the regions' may add up to a little more or less.
 
-- **Every town is in exactly one region, and every region is connected.** A list of regions has each one once, and none is empty. That covers the official map, the traveled one, each step of the replay and any draft, however it was made.
-- **Towns are neighbors exactly when their shapes share a side of at least 5 km.** Making the shapes and measuring a side are only tested.
-- **Admissions sent out equal admissions received** on every map, and none is lost or counted twice. What a region keeps, sends and receives, in admissions and in bed days, comes from the year's counts for the chosen specialty and urgency. All the maps are judged by the same counts and target.
-- **A trip counts as a bypass exactly when a nearer hospital offers its specialty.** The hospital that's named is the nearest that does, and distances are right to the nearest kilometer. Nobody who's treated in their own town counts. The state's total and each region's have just those trips.
-- **A selected region's lists have just its own trips,** and add up to the figures above them. Each row is there once, with all of its admissions, and the largest is first. The panel shows only the five largest routes and the six largest bypasses, so those add up to less. Which partner region or kind of care a trip is listed under is only tested.
-- **A region is marked exactly when it misses the target.** Its percentage is rounded down, so it reaches the target only if the region does.
-- **Only a region that misses the target is made to join another, and the merging ends.** No traveled region exceeds the size limit, and one is left below the target only if joining any neighbor would exceed it.
-- **No label is placed with its middle on another region,** or off the coast nearer to one. Finding whose land a point is on, where the browser draws that middle, and that a region gets a label at all are only tested.
-- **The replay is the real merging.** Each step has the regions that the merges so far give, and the last has the traveled map's.
-- **A draft's region has one name, which no other has,** even in other capitals, and each town is listed under its region's name. That a name is tidy and has 1 to 40 characters is checked whenever one is made. Which characters the tidying drops or turns into a space is only tested.
-- **An edit that's accepted changes just the towns that it names,** and puts them under the chosen region's name or the typed one. A new region or a new name never takes in another region's towns. An edit makes a new draft, so a refusal can't change the old one.
-- **"Follow the patients" moves a town only to the region that treated the most of its residents,** and more than its own did, by the draft as it stood. A tie between others goes to the name that sorts first.
-- **Every such town moves, if all the moves together leave the regions connected.** Otherwise some are held back. Their count is right, and no one or two of them could then move and leave every region connected. A larger group might.
-- **The list after that click has exactly the towns that changed region,** once each, with their old and new regions.
-- **No draft alters the official or the traveled map,** or their figures.
-- **The text of a draft's link reads back** with the same towns under the same names.
-- **The scorecard's figures are those of the year's counts,** for each column's specialty and the chosen urgency. A region's cell is marked exactly when it misses the target, the state's rows count the admissions that stay in their region, and beds are right to the nearest one.
+### Drafts
 
-The claims are in site/src/rules, where whole_way.stet follows a year's counts through to a region's figures, and in atlas.stet, selection.stet, drawing/labels.stet and made_up/state.stet.
+- "Start a draft" copies the chosen official or finished traveled map, with its names, in place of any earlier draft. It's turned off while the draft is shown. The year, care, target and counts change only a draft's figures, and the size limit doesn't apply.
+- While the draft is shown, the overlay, overlaps and ribbons compare it with the official map, and the whole state's panel gives the share of admissions that cross its boundaries.
+- A region's panel can move the selected town to a region that it borders, or make it a new region. It can rename the region, or join it to a neighbor, whose name stays. Each move first shows both regions' percentages before and after. A region whose last town leaves is gone.
+- Every refusal says why. If a town's leaving would put its region in pieces, the page names the towns that would be cut off from the most populous piece.
+- Names are tidied, whether they're typed, in a file or in a link of any age. Characters that show nothing are dropped, such as a zero-width space, a soft hyphen or an emoji's joiners. Then each run of white space becomes one space, and the ends are trimmed. The result has 1 to 40 characters, which is checked whenever a name is made. An accented letter is one character, however it was typed.
+- Accents make names differ. So do look-alike letters from different alphabets, and a space that's left out, as in "LitoralSul". In a file or a link, towns whose names become the same are one region.
+- "Undo" takes back one step at a time, as far back as the page's loading. Starting a draft, opening one and pasting a link that differs only in its draft are steps too.
 
-### Only tested
+### Following the patients
 
-- **That towns are grouped by where their residents go.** Which merge comes first, and the share and the reason that the replay gives for it, are compared with a slower, simpler version of the rule.
-- **Keeping a draft:** that a new one is a copy of the chosen map, that a file, the address and Undo bring it back, that an earlier link's names are tidied, and that a damaged link is noticed.
-- **Which edits are refused,** and which towns are said to be cut off. Also the percentages that are shown before a move.
-- **The rest of "Follow the patients":** which towns are held back, alphabetical order in ties and in the list, and that a click is one step for Undo, or none.
-- **The official map:** that it has the state's towns and borders, and puts each town in its assigned region.
-- **Other figures and names:** the whole state's percentages, the count of regions below the target, beds outside the scorecard, the overlaps and the ribbons. Also a region's main hospital and population, and an official or traveled region's name.
-- **Reading and writing CSV,** and the made-up state and counts.
-- **All that the page draws and does.** Its tests open a year of ten rows, and compare the figures, lists, marks and flows with answers that were worked out by hand.
+- The button is offered while the draft is shown. It counts all of a region's hospitals together, in the chosen year, specialty and urgency. The target and the size limit play no part.
+- Every town is judged by the draft as it stood, so a second click may move more. A town stays if its own region ties for the most, or if it has no admissions. A tie between others goes to the name that sorts first. This is proved, but not that the sorting is alphabetical. It ignores capitals and accents, and of names that differ only in an accent, the one without it is first.
+- If all the moves together leave every region connected, all are made. Otherwise the click still goes ahead, and some towns are held back where they were, and counted. This is proved. Which towns those are is only tested, and three or more that could move only together may be among them.
+- Regions keep their names, and one that gains a town as its last one leaves goes on.
+- The page says how many towns moved, and lists them alphabetically until the next step or click. It doesn't name those that were held back. A click that moves no town isn't a step for Undo.
 
-## What the brief left open
+### Files, links and keys
 
-- **Which neighbor a region joins.** Of the regions below the target, the one that sends the largest share of its patients to a neighbor goes first. A tie goes to the neighbor that sends it the most, and then to a fixed order. This meets the target, but may not give the smallest regions that would. The order is arbitrary for towns with no trips at all, so a sparse file gives odd shapes.
-- **When a traveled region can miss the target.** The whole state treats all of its own, so with no size limit that happens only if there are no admissions.
-- **To pass a hospital** is to go to one that's farther from the home town, in any direction, by a straight line to the nearest kilometer. A region's bypasses are those of its residents, even if they stay inside it.
-- **Beds** are admissions times a made-up average stay for each specialty, over 365 days.
-- **Towns are neighbors** if they share at least 5 km of border.
-- **A region's label** has its middle on its own land, or off the coast with its own land nearest, on every map and at any size. It keeps off other labels, the pin and the pin's town's name, and off a hospital's mark if there's room. It moves up to about 60 pixels each way to do so, and is left out if it finds no such place, or if more populous regions' labels have taken its usual ones.
-- **One bad row refuses a whole file of counts,** such as an admission for a specialty that the hospital doesn't offer. Repeated rows are added together. A file may have 20 MB, though with 330,000 rows in one year it takes two or three seconds to change the care, one to edit a draft and about two to follow the patients.
+- "Open counts" reads a CSV file for these towns, and offers a year to download and start from. Repeated rows are added together. One bad row refuses the whole file, such as an admission for a specialty that the hospital doesn't offer.
+- A draft's file has the columns `town,region`, in any order. It's refused whole, naming the culprit, for an unknown, missing or repeated town, a bad name or a region in pieces.
+- Either file may have 20 MB. With 330,000 rows in one year, it can take two or three seconds to change the care, one to edit a draft and about two to follow the patients.
+- The scorecard can be downloaded with its marks, and so can the towns with their regions on each map.
+- The address keeps the choices, and the draft after its `#`, so a link or a reload restores them. A damaged link gives a notice and no draft, and so does one whose tidied names or regions are refused.
+- Opened counts last until the page is reloaded. The address says only that some were opened, without the file's name. It then loads its choices and draft on the made-up counts, under a notice. That stays through changes and reloads, until it's dismissed or counts are opened. After "Dismiss" or "Use the made-up counts", the address no longer gives it.
+- Escape closes a menu, a dialog, a tooltip or the list of "Find a town". With nothing to close, it goes back to the whole state. But it keeps the selection in the choice of year and in any text field other than an empty "Find a town".
 
 ## The code
 
-In site/src, rules/ has the rules, made_up/ the state and its counts, drawing/ the geometry of the pictures, and views/ the markup. drafts.stet keeps the draft and its steps, and app.stet puts them all together.
+In site/src, rules/ has the rules, made_up/ the state and its counts, drawing/ the pictures' geometry and views/ the markup, and app.stet puts them together. The claims are in rules/, where whole_way.stet follows a year's counts through to a region's figures, and in atlas.stet, selection.stet, drawing/labels.stet and made_up/state.stet. A module's tests are beside it, the page's are at the top of site/src, and what they share is in helpers/.
 
-It uses Stet's look, data_table, zoomable, tabs, combobox, tooltips, dialog, icons, undo, and the file button and drop zone of uploads. The short lists in the side panel aren't data tables, since they're bar charts in a fixed order, and the tables below have the figures to sort. Nor is the list of towns that followed their patients, which is short sentences in a fixed order. Toasts were left out, because a refusal should stay in sight beside its button, and Undo shouldn't expire. A town's moves aren't in a menu, so that their percentages can be compared at a glance.
+The page uses Stet's look, data_table, zoomable, tabs, combobox, tooltips, dialog, icons, undo and uploads. The side panel's lists aren't data tables, since they're bar charts or short sentences in a fixed order. Toasts were left out, because a refusal should stay in sight beside its button, and Undo shouldn't expire. A town's moves aren't in a menu, so that their percentages can be compared at a glance.
