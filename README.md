@@ -47,8 +47,8 @@ The proofs leave two gaps. They don't show that the page passes your choices to 
 
 - Towns are neighbors exactly when they share a side of at least 5 km. This is proved, but making the shapes and measuring a side are only tested.
 - Every town starts alone, and only a region that misses the target is made to join a neighbor. No region exceeds the size limit, and one is left below the target only if joining any neighbor would exceed it. Each step of the replay is that of the real merging, and the last is the traveled map. This is proved.
-- The region that sends the largest share of its patients to a neighbor joins first. A tie goes to the neighbor that sends it the most, and then to a fixed order. This, and the replay's shares and reasons, are tested against a slower, simpler version.
-- A town may join a region that treats none of its patients, so a sparse file gives odd shapes. A merge may pull a region below the target, even if the size limit then keeps it there. With no limit, a region misses the target only if the state has no admissions. The regions may not be the smallest that would meet it.
+- Of the regions below the target, the one that sends the largest share of its patients to a neighbor joins first. A tie goes to the neighbor that sends it the most, and then to a fixed order. This, and the replay's shares and reasons, are tested against a slower, simpler version.
+- A town may join a region that treats none of its patients. The order is arbitrary for towns with no trips, so a sparse file gives odd shapes. A merge may pull a region below the target, even if the size limit then keeps it there. With no limit, a region misses the target only if the state has no admissions. The regions may not be the smallest that would meet it.
 - A label keeps off other labels, the pin and its town's name, and off a hospital's mark if there's room. It moves up to about 60 pixels each way to do so. It's left out if it finds no place, or if more populous regions have taken its usual ones.
 
 ### The figures
@@ -64,7 +64,7 @@ The proofs leave two gaps. They don't show that the page passes your choices to 
 - "Start a draft" copies the chosen official or finished traveled map, with its names, in place of any earlier draft. It's turned off while the draft is shown. The year, care, target and counts change only a draft's figures, and the size limit doesn't apply.
 - While the draft is shown, the overlay, overlaps and ribbons compare it with the official map, and the whole state's panel gives the share of admissions that cross its boundaries.
 - A region's panel can move the selected town to a region that it borders, or make it a new region. It can rename the region, or join it to a neighbor, whose name stays. Each move first shows both regions' percentages before and after. A region whose last town leaves is gone.
-- Every refusal says why. If a town's leaving would put its region in pieces, the page names the towns that would be cut off from the most populous piece.
+- Every refusal says why. A town can't leave if its region would fall into pieces, and the page then names the towns that would be cut off from the most populous piece.
 - Names are tidied, whether they're typed, in a file or in a link of any age. Characters that show nothing are dropped, such as a zero-width space, a soft hyphen or an emoji's joiners. Then each run of white space becomes one space, and the ends are trimmed. The result has 1 to 40 characters, which is checked whenever a name is made. An accented letter is one character, however it was typed.
 - Accents make names differ. So do look-alike letters from different alphabets, and a space that's left out, as in "LitoralSul". In a file or a link, towns whose names become the same are one region.
 - "Undo" takes back one step at a time, as far back as the page's loading. Starting a draft, opening one and pasting a link that differs only in its draft are steps too.
@@ -80,7 +80,7 @@ The proofs leave two gaps. They don't show that the page passes your choices to 
 ### Files, links and keys
 
 - "Open counts" reads a CSV file for these towns, and offers a year to download and start from. Repeated rows are added together. One bad row refuses the whole file, such as an admission for a specialty that the hospital doesn't offer.
-- A draft's file has the columns `town,region`, in any order. It's refused whole, naming the culprit, for an unknown, missing or repeated town, a bad name or a region in pieces.
+- A draft's file has the columns `town,region`, and is read in any order. It's refused whole, naming the culprit, for an unknown, missing or repeated town, a bad name or a region in pieces.
 - Either file may have 20 MB. With 330,000 rows in one year, it can take two or three seconds to change the care, one to edit a draft and about two to follow the patients.
 - The scorecard can be downloaded with its marks, and so can the towns with their regions on each map.
 - The address keeps the choices, and the draft after its `#`, so a link or a reload restores them. A damaged link gives a notice and no draft, and so does one whose tidied names or regions are refused.

@@ -64,6 +64,7 @@ pub fn edited(draft: Draft, towns: [Town], change: Edit) -> Draft fails Refusal 
     :split(_, typed) | :rename(_, typed) => unused_name(draft, moving, typed)
   }
 
+  // The towns that move are just those that the claims call named.
   prove every town in 0..draft.names.size { moving.has(town) == is_named_by(change, draft, town) }
   names = List.filled_by(draft.names.size, town => if moving.has(town) {
     copy name
